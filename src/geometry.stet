@@ -1,0 +1,22 @@
+// The vector types, and the arithmetic that the other modules share.
+import vectors
+
+pub type Vec2 = vectors.Vec2<F64>
+pub type Vec3 = vectors.Vec3<F64>
+
+// A vertex is a product of three inputs (a profile's corner, a scale and a miter's stretch), and
+// below this limit such a product can't overflow.
+pub const max_magnitude = 1e100
+
+// Two values count as the same if they differ by at most this share of the largest in their list.
+// That's enough to see that a circle computed from 0 to 2π ends where it began.
+pub const rounding_share = 1e-12
+
+// Returns false for a NaN too.
+pub fn is_in_range(number: F64) -> Bool { number.abs() <= max_magnitude }
+
+// Returns the vector scaled to a length of 1, or none if it's zero. Unlike std's `normalize`, this
+// works for a vector whose squared length would overflow or underflow.
+pub fn unit(vector: Vec3) -> Vec3? { (vector / vector.max_abs_component()).normalize() }
+
+pub fn unit_2d(vector: Vec2) -> Vec2? { (vector / vector.max_abs_component()).normalize() }

@@ -1,0 +1,114 @@
+// The flat, convex shape that's swept along a path.
+import math { pi, tau }
+import vectors { vec2 }
+import ./geometry { Vec2, is_in_range, rounding_share, unit_2d }
+
+// An outline may turn the wrong way by this many radians, since points that were meant to lie along
+// one side seldom do so exactly.
+const angle_tolerance = 1e-6
+
+// The path runs through (0, 0), which needn't be inside the profile. The corners are distinct, and
+// go counterclockwise.
+pub type Profile { pub readonly corners: List<Vec2> } where corners.size >= 3
+
+pub type ProfileError =
+  | bad_size
+  | bad_corner(index: Int)
+  | too_few_corners
+  | not_convex(index: Int)
+  | crosses_itself
+
+ProfileError is Shown {
+  fn text(self) -> Text {
+    match self {
+      :bad_size => "a profile's size has to be above 0 and at most 1e100"
+      :bad_corner(index) => "corner {index} of the profile isn't between -1e100 and 1e100"
+      :too_few_corners => "a profile needs at least 3 distinct corners"
+      :not_convex(index) => "the profile isn't convex at corner {index}"
+      :crosses_itself => "the profile's outline crosses itself"
+    }
+  }
+}
+
+// Makes a regular polygon whose corners lie on the circle, starting on the x axis.
+pub fn Profile.circle(radius: F64, sides: Int = 16) -> Profile fails ProfileError {
+  check_size(radius)
+  if sides < 3 { fail :too_few_corners }
+
+  Profile.polygon(List.filled_by(sides, side => {
+    angle = tau * F64(side) / F64(sides)
+    vec2(angle.cos(), angle.sin()) * radius
+  }))
+}
+
+// Makes a rectangle that's centered on the path, with its width along x.
+pub fn Profile.rectangle(width: F64, height: F64) -> Profile fails ProfileError {
+  check_size(width)
+  check_size(height)
+  (x, y) = (width / 2.0, height / 2.0)
+  Profile.polygon([vec2(x, y), vec2(-x, y), vec2(-x, -y), vec2(x, -y)])
+}
+
+// Makes a profile from a convex outline, which may go either way around and may repeat points.
+pub fn Profile.polygon(outline: [Vec2]) -> Profile fails ProfileError {
+  if outline.find_where(point => not is_in_range(point.x) or not is_in_range(point.y)) is some(at) {
+    fail :bad_corner(at)
+  }
+
+  kept = distinct_indexes(outline)
+  if kept.size < 3 { fail :too_few_corners }
+
+  var corners = kept.map(index => outline[index])
+  turns = turns_at(corners)
+  winding = turns.sum()
+  if turns.find_where(turn => not is_convex(if winding < 0.0 { -turn } else { turn })) is some(at) {
+    fail :not_convex(kept[at])
+  }
+
+  // A star turns the same way at every corner, but goes around more than once.
+  if winding.abs() > tau + pi { fail :crosses_itself }
+  if winding < 0.0 { corners.reverse() }
+  Profile { corners }
+}
+
+fn check_size(size: F64) fails ProfileError {
+  if not (size > 0.0 and is_in_range(size)) { fail :bad_size }
+}
+
+// A half turn is the tip of a spike with no width.
+fn is_convex(turn: F64) -> Bool { -angle_tolerance <= turn < pi - rounding_share }
+
+// Leaves out each point that repeats the one before it, and those at the end that repeat the first.
+fn distinct_indexes(outline: [Vec2]) -> List<Int> {
+  var largest = 0.0
+  for point in outline { largest = max(largest, point.max_abs_component()) }
+  tolerance = largest * rounding_share
+
+  var kept = List<Int>()
+  for index, point in outline {
+    if kept.last() is some(last) and is_repeat(point, outline[last], tolerance) { continue }
+    kept.push(index)
+  }
+
+  while kept.size > 1 and is_repeat(outline[kept[kept.size - 1]], outline[0], tolerance) {
+    kept.truncate(kept.size - 1)
+  }
+
+  kept
+}
+
+fn is_repeat(a: Vec2, b: Vec2, tolerance: F64) -> Bool { (a - b).max_abs_component() <= tolerance }
+
+// Returns the angle that the outline turns through at each corner, counterclockwise.
+fn turns_at(corners: [Vec2]) -> List<F64> {
+  List.filled_by(corners.size, corner => {
+    before = side_direction(corners, (corner + corners.size - 1) % corners.size)
+    after = side_direction(corners, corner)
+    before.cross(after).atan2(before.dot(after))
+  })
+}
+
+// Side n runs from corner n to the next.
+fn side_direction(corners: [Vec2], side: Int) -> Vec2 {
+  unit_2d(corners[(side + 1) % corners.size] - corners[side]) else panic("corners are distinct")
+}

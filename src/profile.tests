@@ -1,0 +1,62 @@
+fn outline_of(points: [(F64, F64)]) -> List<Vec2> { points.map(((x, y)) => vec2(x, y)) }
+
+fn polygon_of(points: [(F64, F64)]) -> Profile { Profile.polygon(outline_of(points)) }
+
+test "a circle's corners are on the circle, at any size" {
+  radius = each(1e-300, 0.25, 1e100)
+  sides = each(3, 16, 1000)
+  corners = Profile.circle(radius, sides).corners
+  expect corners.size == sides
+  expect corners.all(corner => (corner / radius).length().is_near(1.0, 1e-12))
+}
+
+test "a rectangle is centered on the path" {
+  expected = outline_of([(2.0, 1.0), (-2.0, 1.0), (-2.0, -1.0), (2.0, -1.0)])
+  expect Profile.rectangle(4.0, 2.0).corners == expected
+}
+
+test "a clockwise outline is turned around" {
+  profile = polygon_of([(0.0, 0.0), (0.0, 1.0), (1.0, 0.0)])
+  expect profile.corners == outline_of([(1.0, 0.0), (0.0, 1.0), (0.0, 0.0)])
+}
+
+test "repeated corners are dropped, and points along a side are kept" {
+  profile = polygon_of([(0.0, 0.0), (0.3, 0.1), (0.3, 0.1), (0.9, 0.3), (0.0, 1.0), (1e-16, 0.0)])
+  expect profile.corners == outline_of([(0.0, 0.0), (0.3, 0.1), (0.9, 0.3), (0.0, 1.0)])
+}
+
+test "a dent is named by its index in the outline" {
+  dart = [(0.0, 0.0), (0.0, 0.0), (4.0, 0.0), (1.0, 1.0), (0.0, 4.0)]
+  expect polygon_of(dart) fails :not_convex(3)
+  expect polygon_of(dart.reversed()) fails :not_convex(1)
+}
+
+test "an outline with no inside is refused" {
+  expect polygon_of([]) fails :too_few_corners
+  expect polygon_of([(0.0, 0.0), (1.0, 0.0), (0.0, 0.0)]) fails :too_few_corners
+  expect polygon_of([(0.0, 0.0), (1.0, 1.0), (2.0, 2.0)]) fails :not_convex(0)
+  expect Profile.circle(1.0, each(-1, 0, 2)) fails :too_few_corners
+}
+
+test "an outline that crosses itself is refused" {
+  pentagon = Profile.circle(1.0, 5).corners
+  expect Profile.polygon([0, 2, 4, 1, 3].map(at => pentagon[at])) fails :crosses_itself
+  expect polygon_of([(0.0, 0.0), (1.0, 1.0), (1.0, 0.0), (0.0, 1.0)]) fails :not_convex(_)
+}
+
+test "a number that's out of range is refused" {
+  bad = each(F64.nan(), F64.infinity(), 1e101)
+  expect polygon_of([(0.0, 0.0), (1.0, bad), (0.0, 1.0)]) fails :bad_corner(1)
+  expect Profile.circle(bad) fails :bad_size
+  expect Profile.rectangle(1.0, each(0.0, -1.0)) fails :bad_size
+}
+
+test "no corner of an accepted outline is outside any side" (points: [(u8, u8)]) {
+  outline = points.first_items(6).map(((x, y)) => vec2(F64(x % 5), F64(y % 5)))
+  corners = (Profile.polygon(outline) catch _ { return }).corners
+  for at, start in corners {
+    side = corners[(at + 1) % corners.size] - start
+    expect corners.all(corner => side.cross(corner - start) >= 0.0)
+    expect corners.any(corner => side.cross(corner - start) > 0.0)
+  }
+}
