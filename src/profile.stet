@@ -1,7 +1,8 @@
 // The flat, convex shape that's swept along a path.
 import math { pi, tau }
-import vectors { vec2 }
+import vectors { vec2, vec3 }
 import ./geometry { Vec2, is_in_range, rounding_share, unit_2d }
+import ./repeats { find_runs }
 
 // An outline may turn the wrong way by this many radians, since points that were meant to lie along
 // one side seldom do so exactly.
@@ -55,7 +56,7 @@ pub fn Profile.polygon(outline: [Vec2]) -> Profile fails ProfileError {
     fail :bad_corner(at)
   }
 
-  kept = distinct_indexes(outline)
+  kept = find_runs(outline.map(point => vec3(point.x, point.y, 0.0)), true).starts
   if kept.size < 3 { fail :too_few_corners }
 
   var corners = kept.map(index => outline[index])
@@ -77,27 +78,6 @@ fn check_size(size: F64) fails ProfileError {
 
 // A half turn is the tip of a spike with no width.
 fn is_convex(turn: F64) -> Bool { -angle_tolerance <= turn < pi - rounding_share }
-
-// Leaves out each point that repeats the one before it, and those at the end that repeat the first.
-fn distinct_indexes(outline: [Vec2]) -> List<Int> {
-  var largest = 0.0
-  for point in outline { largest = max(largest, point.max_abs_component()) }
-  tolerance = largest * rounding_share
-
-  var kept = List<Int>()
-  for index, point in outline {
-    if kept.last() is some(last) and is_repeat(point, outline[last], tolerance) { continue }
-    kept.push(index)
-  }
-
-  while kept.size > 1 and is_repeat(outline[kept[kept.size - 1]], outline[0], tolerance) {
-    kept.truncate(kept.size - 1)
-  }
-
-  kept
-}
-
-fn is_repeat(a: Vec2, b: Vec2, tolerance: F64) -> Bool { (a - b).max_abs_component() <= tolerance }
 
 // Returns the angle that the outline turns through at each corner, counterclockwise.
 fn turns_at(corners: [Vec2]) -> List<F64> {

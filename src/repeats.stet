@@ -1,0 +1,41 @@
+// Finds the points in a path or an outline that only repeat their neighbor.
+import ./geometry { Vec3, rounding_share }
+
+// A run is a point and the repeats that follow it.
+pub data Runs {
+  // The index of each run's first point.
+  starts: List<Int>,
+  // The run that each point belongs to.
+  run_of: List<Int>,
+  // If a closed list ends by repeating its first point, this is where those repeats begin. They
+  // belong to run 0.
+  closing: Int?,
+}
+
+// Neighboring runs start at different places, and so do the last and the first of a closed list.
+pub fn find_runs(points: [Vec3], is_closed: Bool) -> Runs {
+  var largest = 0.0
+  for point in points { largest = max(largest, point.max_abs_component()) }
+  tolerance = largest * rounding_share
+
+  var starts = List<Int>(), run_of = List<Int>()
+  for index, point in points {
+    // Comparing with the run's first point keeps many tiny steps from adding up unnoticed.
+    if not (starts.last() is some(start) and is_repeat(point, points[start], tolerance)) {
+      starts.push(index)
+    }
+
+    run_of.push(starts.size - 1)
+  }
+
+  var closing: Int? = none
+  while is_closed
+      and starts.size > 1
+      and is_repeat(points[starts[starts.size - 1]], points[0], tolerance) {
+    closing = starts.pop()
+  }
+
+  Runs { run_of: run_of.map(run => if run < starts.size { run } else { 0 }), starts, closing }
+}
+
+fn is_repeat(a: Vec3, b: Vec3, tolerance: F64) -> Bool { (a - b).max_abs_component() <= tolerance }
