@@ -20,3 +20,6 @@ pub fn is_in_range(number: F64) -> Bool { number.abs() <= max_magnitude }
 pub fn unit(vector: Vec3) -> Vec3? { (vector / vector.max_abs_component()).normalize() }
 
 pub fn unit_2d(vector: Vec2) -> Vec2? { (vector / vector.max_abs_component()).normalize() }
+
+// Like `unit`, this works however near or far apart the points are.
+pub fn distance(a: Vec3, b: Vec3) -> F64 { (b.x - a.x).hypot(b.y - a.y).hypot(b.z - a.z) }

@@ -1,0 +1,53 @@
+// Paths and comparisons that several files of tests share.
+import math { tau }
+import vectors { vec3 }
+import ./geometry { Vec3 }
+
+// Generated paths use a small grid, so that they often repeat a point, run straight or turn back.
+pub type Coordinate = Int where -1 <= it <= 1
+pub type GridPoint = (Coordinate, Coordinate, Coordinate)
+
+pub fn point(x: Int, y: Int, z: Int) -> Vec3 { vec3(F64(x), F64(y), F64(z)) }
+
+pub fn path_of(points: [(Int, Int, Int)]) -> List<Vec3> {
+  points.map(((x, y, z)) => point(x, y, z))
+}
+
+pub fn grid_path(points: [GridPoint]) -> List<Vec3> { points.map(((x, y, z)) => point(x, y, z)) }
+
+// Samples a curve at `count` angles from 0 up to, but not including, a full turn.
+pub fn sample(count: Int, curve: fn(F64) -> Vec3) -> List<Vec3> {
+  List.filled_by(count, at => curve(tau * F64(at) / F64(count)))
+}
+
+pub fn circle(radius: F64, count: Int) -> List<Vec3> {
+  sample(count, angle => vec3(angle.cos(), angle.sin(), 0.0) * radius)
+}
+
+pub fn trefoil(count: Int) -> List<Vec3> {
+  sample(count, t => {
+    vec3(t.sin() + 2.0 * (2.0 * t).sin(), t.cos() - 2.0 * (2.0 * t).cos(), -(3.0 * t).sin())
+  })
+}
+
+pub fn is_close(a: Vec3, b: Vec3) -> Bool { (a - b).length() <= 1e-9 }
+
+// Rodrigues' formula, which the package doesn't use.
+pub fn rotate(vector: Vec3, axis: Vec3, angle: F64) -> Vec3 {
+  along = axis * axis.dot(vector)
+  along + (vector - along) * angle.cos() + axis.cross(vector) * angle.sin()
+}
+
+// Returns how far `to` has spun about the path, compared with `from` turned by the least rotation
+// from one tangent to the next.
+pub fn spin_between(from: Vec3, to: Vec3, tangents: [Vec3]) -> F64 {
+  var carried = from
+  for at in 1..tangents.size {
+    (before, after) = (tangents[at - 1], tangents[at])
+    across = before.cross(after)
+    axis = across.normalize() else continue
+    carried = rotate(carried, axis, across.length().atan2(before.dot(after)))
+  }
+
+  carried.cross(to).dot(tangents[tangents.size - 1]).atan2(carried.dot(to))
+}

@@ -1,0 +1,95 @@
+// The center line of a tube: the path without its repeats, and the frame that's carried along it.
+import ./geometry { Vec3, distance, unit }
+import ./repeats { Runs }
+
+// A turn that's within this many radians of a half turn goes straight back, since rounding would
+// decide which side it turned toward.
+const reversal_tolerance = 1e-6
+
+// `up` is no guide to a direction that's within this many radians of it.
+const upright_tolerance = 1e-9
+
+// An orientation at a point of the path. The axes have a length of 1, and `normal.cross(binormal)`
+// is `tangent`.
+pub data Frame {
+  origin: Vec3,
+  // Points along the path. At a bend, it's halfway between the directions before and after.
+  tangent: Vec3,
+  // The profile's x axis.
+  normal: Vec3,
+  // The profile's y axis.
+  binormal: Vec3,
+}
+
+// A distinct point of the path. At an open end, `incoming` and `outgoing` are the same.
+pub data Joint {
+  // The first index in the path of this point.
+  index: Int,
+  incoming: Vec3,
+  outgoing: Vec3,
+  // The length of the segment that starts here, which is 0 at the end of an open path.
+  length: F64,
+  frame: Frame,
+}
+
+// Returns a joint for each run, with frames that don't spin about the path.
+pub fn trace_joints(path: [Vec3], runs: Runs, is_loop: Bool, up: Vec3) -> List<Joint> {
+  require runs.starts.size >= 2
+
+  points = runs.starts.map(index => path[index])
+  segment_count = if is_loop { points.size } else { points.size - 1 }
+  directions = List.filled_by(segment_count, at => {
+    unit(points[(at + 1) % points.size] - points[at]) else panic("neighboring runs differ")
+  })
+
+  var incoming = directions[if is_loop { segment_count - 1 } else { 0 }]
+  first_tangent = bisector(incoming, directions[0]) else incoming
+
+  // This is always at right angles to `incoming`.
+  var normal = carry(level_normal(first_tangent, up), first_tangent, incoming)
+  var joints = List<Joint>()
+  for at, origin in points {
+    is_end = at == segment_count
+    outgoing = if is_end { incoming } else { directions[at] }
+    length = if is_end { 0.0 } else { distance(origin, points[(at + 1) % points.size]) }
+
+    // A path that goes straight back turns about the profile's y axis, and so stays upright.
+    tangent = bisector(incoming, outgoing) else normal
+    frame = frame_of(origin, tangent, carry(normal, incoming, tangent))
+    joints.push(Joint { index: runs.starts[at], incoming, outgoing, length, frame })
+    normal = carry(frame.normal, tangent, outgoing)
+    incoming = outgoing
+  }
+
+  joints
+}
+
+fn frame_of(origin: Vec3, tangent: Vec3, normal: Vec3) -> Frame {
+  Frame { origin, tangent, normal, binormal: tangent.cross(normal) }
+}
+
+// Returns the direction halfway between two others, or none if they're opposite.
+fn bisector(a: Vec3, b: Vec3) -> Vec3? {
+  if (a + b).length() < reversal_tolerance { none } else { (a + b).normalize() }
+}
+
+// Returns the normal whose binormal is as near to `up` as it can be.
+fn level_normal(tangent: Vec3, up: Vec3) -> Vec3 {
+  across = up.cross(tangent)
+  normal = if across.length() < upright_tolerance {
+    tangent.unit_perpendicular()
+  } else {
+    unit(across)
+  }
+
+  normal else panic("a tangent has a length of 1")
+}
+
+// Turns a normal of `from` into a normal of `to`, by the smallest rotation that takes the one
+// direction to the other. Callers turn by half of a bend at a time, so the divisor is never near 0.
+fn carry(normal: Vec3, from: Vec3, to: Vec3) -> Vec3 {
+  turned = normal - (from + to) * (normal.dot(to) / (1.0 + from.dot(to)))
+
+  // Straightening it keeps rounding errors from building up along the path.
+  (turned - to * turned.dot(to)).normalize() else panic("a rotation keeps a normal's length")
+}
