@@ -2,6 +2,7 @@
 import math { tau }
 import vectors { vec3 }
 import ./geometry { Vec3 }
+import ./spine { Joint }
 
 // Generated paths use a small grid, so that they often repeat a point, run straight or turn back.
 pub type Coordinate = Int where -1 <= it <= 1
@@ -40,7 +41,7 @@ pub fn rotate(vector: Vec3, axis: Vec3, angle: F64) -> Vec3 {
 
 // Returns how far `to` has spun about the path, compared with `from` turned by the least rotation
 // from one tangent to the next.
-pub fn spin_between(from: Vec3, to: Vec3, tangents: [Vec3]) -> F64 {
+fn spin_between(from: Vec3, to: Vec3, tangents: [Vec3]) -> F64 {
   var carried = from
   for at in 1..tangents.size {
     (before, after) = (tangents[at - 1], tangents[at])
@@ -50,4 +51,10 @@ pub fn spin_between(from: Vec3, to: Vec3, tangents: [Vec3]) -> F64 {
   }
 
   carried.cross(to).dot(tangents[tangents.size - 1]).atan2(carried.dot(to))
+}
+
+// Measures the spin over the segment that starts at a joint.
+pub fn spin_after(joints: [Joint], at: Int) -> F64 {
+  (from, to) = (joints[at].frame, joints[(at + 1) % joints.size].frame)
+  spin_between(from.normal, to.normal, [from.tangent, joints[at].outgoing, to.tangent])
 }

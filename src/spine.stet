@@ -29,7 +29,22 @@ pub data Joint {
   outgoing: Vec3,
   // The length of the segment that starts here, which is 0 at the end of an open path.
   length: F64,
+  // How far the frame spins about the path over that segment, in radians.
+  twist: F64 = 0.0,
   frame: Frame,
+}
+
+// Spins the frame about its tangent, from the normal toward the binormal.
+pub fn spun(frame: Frame, angle: F64) -> Frame {
+  normal = frame.normal * angle.cos_full_range() + frame.binormal * angle.sin_full_range()
+  frame_of(frame.origin, frame.tangent, normal)
+}
+
+// Returns the angle by which the last frame of a loop, carried on to the first, would miss it.
+pub fn loop_mismatch(last: Joint, first: Joint) -> F64 {
+  on_segment = carry(last.frame.normal, last.frame.tangent, last.outgoing)
+  arriving = carry(on_segment, last.outgoing, first.frame.tangent)
+  arriving.dot(first.frame.binormal).atan2(arriving.dot(first.frame.normal))
 }
 
 // Returns a joint for each run, with frames that don't spin about the path.

@@ -1,15 +1,10 @@
 import math { tau }
 import vectors { vec3 }
 import ./repeats { find_runs }
-import ./shapes { GridPoint, grid_path, is_close, path_of, point, sample, spin_between }
+import ./shapes { GridPoint, grid_path, is_close, path_of, point, sample, spin_after }
 
 fn joints_of(path: [Vec3], is_loop: Bool = false) -> List<Joint> {
   trace_joints(path, find_runs(path, is_loop), is_loop, point(0, 1, 0))
-}
-
-fn spin_after(joints: [Joint], at: Int) -> F64 {
-  (from, to) = (joints[at].frame, joints[(at + 1) % joints.size].frame)
-  spin_between(from.normal, to.normal, [from.tangent, joints[at].outgoing, to.tangent])
 }
 
 fn is_orthonormal(frame: Frame) -> Bool {

@@ -1,0 +1,52 @@
+// Spins the frames about the path, to follow the caller's twist and to close a loop.
+import math { pi, tau }
+import ./spine { Joint, loop_mismatch, spun }
+
+// `twists` has an angle for each point of the path, and `closing` is the index of the point that
+// repeats a loop's first, if one does.
+pub fn apply_twist(edit joints: [Joint], twists: [F64], is_loop: Bool, closing: Int?) {
+  require joints.size >= 2
+
+  last = joints.size - 1
+  for at in 0..last {
+    joints[at].twist = twists[joints[at + 1].index] - twists[joints[at].index]
+  }
+
+  // This is the leftover twist for the whole loop, which each segment has a share of.
+  var leftover = 0.0
+  if is_loop {
+    (first_angle, last_angle) = (twists[0], twists[joints[last].index])
+    joints[last].twist = match closing {
+      some(index) => twists[index] - last_angle
+      none => closing_twist(joints, first_angle - last_angle)
+    }
+
+    unclosed = last_angle + joints[last].twist - first_angle
+    leftover = shortest_turn(-loop_mismatch(joints[last], joints[0]) - unclosed)
+  }
+
+  total_length = joints.sum(joint => joint.length)
+  var spread = 0.0
+  for edit joint in joints {
+    joint.frame = spun(joint.frame, twists[joint.index] + spread)
+    share = leftover * (joint.length / total_length)
+    joint.twist += share
+    spread += share
+  }
+}
+
+// Chooses the twist of a loop's last segment, when the caller gave no angle for its end. It heads
+// for the first point's angle, so that a twist that already closes is left as it is. But it goes no
+// faster than the other segments do, so that one that doesn't close isn't undone all at once.
+fn closing_twist(joints: [Joint], gap: F64) -> F64 {
+  last = joints.size - 1
+  var limit = 0.0
+  for joint in joints[..last] {
+    limit = max(limit, joint.twist.abs() * (joints[last].length / joint.length))
+  }
+
+  shortest_turn(gap).clamp(-limit, limit)
+}
+
+// Returns the angle from -π to π that differs from this one by whole turns.
+fn shortest_turn(angle: F64) -> F64 { (angle + pi).floor_mod(tau) - pi }
