@@ -58,3 +58,15 @@ pub fn spin_after(joints: [Joint], at: Int) -> F64 {
   (from, to) = (joints[at].frame, joints[(at + 1) % joints.size].frame)
   spin_between(from.normal, to.normal, [from.tangent, joints[at].outgoing, to.tangent])
 }
+
+// Returns the edges that aren't run along exactly once in each direction.
+pub fn unpaired_edges(triangles: [[u32; 3]]) -> List<(Int, Int)> {
+  var counts = Map<(Int, Int), Int>()
+  for triangle in triangles {
+    for at in 0..3 {
+      counts.increment((Int(triangle[at]), Int(triangle[(at + 1) % 3])))
+    }
+  }
+
+  counts.keys().filter(((a, b)) => a == b or counts.get((a, b)) != 1 or counts.get((b, a)) != 1)
+}
