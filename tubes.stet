@@ -3,11 +3,53 @@
 pub module
 
 import ./src/geometry
-import ./src/profile
+import ./src/mesh as meshes
+import ./src/miter { miter_at }
+import ./src/options as sweep_options { check_input }
+import ./src/profile as profiles
+import ./src/repeats { find_runs }
+import ./src/spine { trace_joints }
+import ./src/surface { build_mesh }
+import ./src/triangles
+import ./src/twist { apply_twist }
 
 // These are std's vectors of F64s, so `vectors.vec2` and `vectors.vec3` make them.
 pub type Vec2 = geometry.Vec2
 pub type Vec3 = geometry.Vec3
 
-pub type Profile = profile.Profile
-pub type ProfileError = profile.ProfileError
+pub type Profile = profiles.Profile
+pub type ProfileError = profiles.ProfileError
+
+pub type Options = sweep_options.Options
+pub type Ends = triangles.Ends
+pub type SweepError = sweep_options.SweepError
+
+pub type Mesh = meshes.Mesh
+pub type Triangle = triangles.Triangle
+pub type Frame = spine.Frame
+
+pub data Tube {
+  mesh: Mesh,
+  // A frame for each point of the path, with its twist included.
+  frames: List<Frame>,
+}
+
+// Sweeps the profile along the path.
+pub fn sweep(path: [Vec3], profile: Profile, options: Options = Options {}) -> Tube
+    fails SweepError {
+  check_input(path, options)
+  is_loop = options.ends is :looped
+  runs = find_runs(path, is_loop)
+  needed = if is_loop { 3 } else { 2 }
+  if runs.starts.size < needed { fail :too_few_points(needed) }
+  if runs.starts.size > (Int(u32.max_value()) - 2) / profile.corners.size { fail :too_large }
+
+  var joints = trace_joints(path, runs, is_loop, options.up)
+  twists = if options.twists.is_empty() { List.filled(path.size, 0.0) } else { options.twists }
+  apply_twist(edit joints, twists, is_loop, runs.closing)
+  miters = joints.map(joint => miter_at(joint, options.miter_limit))
+  Tube {
+    mesh: build_mesh(joints, miters, profile, options.ends),
+    frames: runs.run_of.map(run => joints[run].frame),
+  }
+}

@@ -90,7 +90,7 @@ fn bisector(a: Vec3, b: Vec3) -> Vec3? {
 
 // Returns the normal whose binormal is as near to `up` as it can be.
 fn level_normal(tangent: Vec3, up: Vec3) -> Vec3 {
-  across = up.cross(tangent)
+  across = (unit(up) else panic("up was checked")).cross(tangent)
   normal = if across.length() < upright_tolerance {
     tangent.unit_perpendicular()
   } else {

@@ -1,0 +1,30 @@
+// A ring at a bend lies in the plane halfway between the two segments. It's stretched toward the
+// inside and the outside of the bend, so that the tube keeps its thickness on both segments.
+import vectors { vec2 }
+import ./geometry { Vec2, Vec3, unit_2d }
+import ./spine { Joint }
+
+pub data Miter {
+  // The direction of the inside of the bend, in the profile's axes. It's zero if there's no bend.
+  inward: Vec2,
+  stretch: F64,
+}
+
+// A full miter grows without bound as a bend nears a half turn, so it's cut short at `limit`.
+pub fn miter_at(joint: Joint, limit: F64) -> Miter {
+  turn = joint.outgoing - joint.incoming
+  inward = unit_2d(vec2(turn.dot(joint.frame.normal), turn.dot(joint.frame.binormal)))
+  half_turn_cos = (joint.incoming + joint.outgoing).length() / 2.0
+  Miter { inward: inward else vec2(0.0, 0.0), stretch: min(1.0 / half_turn_cos, limit) }
+}
+
+// Maps the plane of the profile to the plane of a ring.
+pub data Axes { x: Vec3, y: Vec3 }
+
+pub fn Axes.apply(self, point: Vec2) -> Vec3 { @x * point.x + @y * point.y }
+
+pub fn mitered_axes(joint: Joint, miter: Miter) -> Axes {
+  square = Axes { x: joint.frame.normal, y: joint.frame.binormal }
+  extra = square.apply(miter.inward) * (miter.stretch - 1.0)
+  Axes { x: square.x + extra * miter.inward.x, y: square.y + extra * miter.inward.y }
+}

@@ -1,0 +1,54 @@
+// What a caller can choose about a sweep, and the checks on what they pass.
+import vectors { vec3 }
+import ./geometry { Vec3, is_in_range, unit }
+import ./triangles { Ends }
+
+pub data Options {
+  // A looped path runs on from its last point to its first, which it may repeat at the end.
+  ends: Ends = :capped,
+  // The profile's angle about the path at each point, in radians from its x axis toward its y axis.
+  // Leave it empty for no twist.
+  twists: List<F64> = [],
+  // At the first point, the profile's y axis is as near to this as it can be, before any twist.
+  up: Vec3 = vec3(0.0, 1.0, 0.0),
+  // The most that a bend may stretch the profile. A limit of 4 allows a turn of 151 degrees.
+  miter_limit: F64 = 4.0,
+}
+
+pub type SweepError =
+  | too_few_points(needed: Int)
+  | bad_point(index: Int)
+  | wrong_twist_count
+  | bad_twist(index: Int)
+  | bad_up
+  | bad_miter_limit
+  | too_large
+
+SweepError is Shown {
+  fn text(self) -> Text {
+    match self {
+      :too_few_points(needed) => "the path needs at least {needed} points, not counting repeats"
+      :bad_point(index) => "point {index} of the path isn't between -1e100 and 1e100"
+      :wrong_twist_count => "there has to be one twist for each point of the path, or none at all"
+      :bad_twist(index) => "twist {index} isn't between -1e100 and 1e100"
+      :bad_up => "the up direction has to be finite and not zero"
+      :bad_miter_limit => "the miter limit isn't between 1 and 1e100"
+      :too_large => "the mesh would be too large for 32-bit indexes"
+    }
+  }
+}
+
+pub fn check_input(path: [Vec3], options: Options) fails SweepError {
+  if path.find_where(point => not is_point_in_range(point)) is some(at) { fail :bad_point(at) }
+
+  twists = options.twists
+  if not twists.is_empty() and twists.size != path.size { fail :wrong_twist_count }
+  if twists.find_where(twist => not is_in_range(twist)) is some(at) { fail :bad_twist(at) }
+
+  if unit(options.up) is none { fail :bad_up }
+  if not (options.miter_limit >= 1.0 and is_in_range(options.miter_limit)) { fail :bad_miter_limit }
+}
+
+fn is_point_in_range(point: Vec3) -> Bool {
+  is_in_range(point.x) and is_in_range(point.y) and is_in_range(point.z)
+}

@@ -1,0 +1,104 @@
+import math { pi }
+import tubes { Ends, Options, Profile, sweep }
+import vectors { vec2, vec3 }
+import ../src/shapes {
+  GridPoint, circle, grid_path, is_close, path_of, point, trefoil, unpaired_edges,
+}
+import ./measure { volume }
+
+fn square() -> Profile { Profile.rectangle(2.0, 2.0) }
+
+test "a straight sweep of a rectangle is a box" {
+  mesh = sweep(path_of([(0, 0, 0), (0, 0, 5)]), Profile.rectangle(4.0, 2.0)).mesh
+  expect mesh.positions == path_of([
+    (2, 1, 0),
+    (-2, 1, 0),
+    (-2, -1, 0),
+    (2, -1, 0),
+    (2, 1, 5),
+    (-2, 1, 5),
+    (-2, -1, 5),
+    (2, -1, 5),
+    (0, 0, 0),
+    (0, 0, 5),
+  ])
+  expect volume(mesh).is_near(40.0, 1e-9)
+}
+
+test "a right angle is mitered like a picture frame" {
+  mesh = sweep(path_of([(0, 0, 0), (0, 0, 5), (5, 0, 5)]), square()).mesh
+  for at, expected in path_of([(1, 1, 4), (-1, 1, 6), (-1, -1, 6), (1, -1, 4)]) {
+    expect is_close(mesh.positions[4 + at], expected)
+  }
+}
+
+test "a square loop has the volume of its four sides" {
+  path = path_of([(0, 0, 0), (9, 0, 0), (9, 0, 9), (0, 0, 9)])
+  expect volume(sweep(path, square(), Options { ends: :looped }).mesh).is_near(144.0, 1e-9)
+}
+
+test "up chooses where the profile's y axis points, whatever its length" {
+  up = vec3(1.0, 0.0, 1.0) * each(1e-200, 1.0, 1e200)
+  frames = sweep(path_of([(0, 0, 0), (0, 0, 1)]), square(), Options { up }).frames
+  expect is_close(frames[0].binormal, point(1, 0, 0))
+}
+
+test "a profile that's off to one side has its caps there too" {
+  profile = Profile.polygon([vec2(3.0, 0.0), vec2(6.0, 0.0), vec2(3.0, 3.0)])
+  mesh = sweep(path_of([(0, 0, 0), (0, 0, 2)]), profile).mesh
+  expect mesh.positions[6..] == path_of([(4, 1, 0), (4, 1, 2)])
+}
+
+test "a ribbon twisted either way isn't turned inside out" {
+  options = Options { twists: [0.0, each(0.3, -0.3)] }
+  mesh = sweep(path_of([(0, 0, 0), (0, 0, 1)]), Profile.rectangle(1.0, 0.01), options).mesh
+  expect volume(mesh) >= 0.01
+}
+
+test "a loop that repeats its first point, give or take rounding, is the same loop" {
+  (path, options) = (circle(5.0, 12), Options { ends: :looped })
+  closed = sweep(path + [vec3((2.0 * pi).cos(), (2.0 * pi).sin(), 0.0) * 5.0], square(), options)
+  expect closed.mesh == sweep(path, square(), options).mesh
+  expect closed.frames[12] == closed.frames[0]
+}
+
+test "repeating a point changes nothing, and repeats its frame" (at: u8, ends: Ends) {
+  path = trefoil(20)
+  index = Int(at) % 20
+  plain = sweep(path, square(), Options { ends })
+  repeated = sweep(path[..index + 1] + path[index..], square(), Options { ends })
+  expect repeated.mesh == plain.mesh
+  expect repeated.frames == plain.frames[..index + 1] + plain.frames[index..]
+}
+
+test "a capped or looped tube has no holes, whatever its path" (points: [GridPoint]) {
+  path = path_of([(3, 2, 1), (3, 3, 0), (0, 0, 0)]) + grid_path(points)
+  mesh = sweep(path, square(), Options { ends: each(:capped, :looped) }).mesh
+  expect unpaired_edges(mesh.triangles).is_empty()
+  expect mesh.positions.all(position => position.is_finite())
+}
+
+test "a path that goes nowhere is refused" {
+  there_and_back = path_of([(0, 0, 0), (1, 0, 0), (0, 0, 0)])
+  expect sweep([], square()) fails :too_few_points(2)
+  expect sweep(path_of([(1, 2, 3), (1, 2, 3)]), square()) fails :too_few_points(2)
+  expect sweep(there_and_back, square(), Options { ends: :looped }) fails :too_few_points(3)
+}
+
+test "a bad number is refused, and named" {
+  (line, bad) = (path_of([(0, 0, 0), (0, 0, 1)]), each(F64.nan(), -F64.infinity(), -1e101))
+  expect sweep(line + [vec3(0.0, bad, 0.0)], square()) fails :bad_point(2)
+  expect sweep(line, square(), Options { twists: [0.0, bad] }) fails :bad_twist(1)
+  expect sweep(line, square(), Options { miter_limit: bad }) fails :bad_miter_limit
+}
+
+test "bad options are refused" {
+  line = path_of([(0, 0, 0), (0, 0, 1)])
+  expect sweep(line, square(), Options { twists: [0.0] }) fails :wrong_twist_count
+  expect sweep(line, square(), Options { miter_limit: 0.9 }) fails :bad_miter_limit
+  expect sweep(line, square(), Options { up: vec3(0.0, each(0.0, F64.nan()), 0.0) }) fails :bad_up
+}
+
+test "a mesh that 32 bits can't index is refused before it's built" {
+  expect sweep(circle(1.0, 70_000), Profile.circle(1.0, 70_000)) fails :too_large
+}
