@@ -6,6 +6,9 @@ import ./triangles { Ends }
 pub data Options {
   // A looped path runs on from its last point to its first, which it may repeat at the end.
   ends: Ends = :capped,
+  // What the profile's size is multiplied by at each point, or empty for 1 throughout. A scale of 0
+  // makes a tip, and a point that's repeated with a new scale makes a step.
+  scales: List<F64> = [],
   // The profile's angle about the path at each point, in radians from its x axis toward its y axis.
   // Leave it empty for no twist.
   twists: List<F64> = [],
@@ -18,6 +21,8 @@ pub data Options {
 pub type SweepError =
   | too_few_points(needed: Int)
   | bad_point(index: Int)
+  | wrong_scale_count
+  | bad_scale(index: Int)
   | wrong_twist_count
   | bad_twist(index: Int)
   | bad_up
@@ -29,6 +34,8 @@ SweepError is Shown {
     match self {
       :too_few_points(needed) => "the path needs at least {needed} points, not counting repeats"
       :bad_point(index) => "point {index} of the path isn't between -1e100 and 1e100"
+      :wrong_scale_count => "there has to be one scale for each point of the path, or none at all"
+      :bad_scale(index) => "scale {index} isn't between 0 and 1e100"
       :wrong_twist_count => "there has to be one twist for each point of the path, or none at all"
       :bad_twist(index) => "twist {index} isn't between -1e100 and 1e100"
       :bad_up => "the up direction has to be finite and not zero"
@@ -40,6 +47,12 @@ SweepError is Shown {
 
 pub fn check_input(path: [Vec3], options: Options) fails SweepError {
   if path.find_where(point => not is_point_in_range(point)) is some(at) { fail :bad_point(at) }
+
+  scales = options.scales
+  if not scales.is_empty() and scales.size != path.size { fail :wrong_scale_count }
+  if scales.find_where(scale => scale < 0.0 or not is_in_range(scale)) is some(at) {
+    fail :bad_scale(at)
+  }
 
   twists = options.twists
   if not twists.is_empty() and twists.size != path.size { fail :wrong_twist_count }
