@@ -10,7 +10,7 @@ import ./src/profile as profiles
 import ./src/repeats { find_runs }
 import ./src/rings { list_rings }
 import ./src/spine { trace_joints }
-import ./src/surface { build_mesh }
+import ./src/surface { build_mesh, max_ring_vertices }
 import ./src/triangles
 import ./src/twist { apply_twist }
 
@@ -46,14 +46,14 @@ pub fn sweep(path: [Vec3], profile: Profile, options: Options = Options {}) -> T
 
   scales = if options.scales.is_empty() { List.filled(path.size, 1.0) } else { options.scales }
   rings = list_rings(runs.run_of, scales, is_loop)
-  if rings.size > (Int(u32.max_value()) - 2) / profile.corners.size { fail :too_large }
+  if rings.size > max_ring_vertices / profile.corners.size { fail :too_large }
 
   var joints = trace_joints(path, runs, is_loop, options.up)
   twists = if options.twists.is_empty() { List.filled(path.size, 0.0) } else { options.twists }
   apply_twist(edit joints, twists, is_loop, runs.closing)
   miters = joints.map(joint => miter_at(joint, options.miter_limit))
   Tube {
-    mesh: build_mesh(rings, joints, miters, profile, options.ends),
+    mesh: build_mesh(rings, joints, miters, profile, options),
     frames: runs.run_of.map(run => joints[run].frame),
   }
 }

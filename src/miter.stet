@@ -2,7 +2,7 @@
 // inside and the outside of the bend, so that the tube keeps its thickness on both segments.
 import vectors { vec2 }
 import ./geometry { Vec2, Vec3, unit_2d }
-import ./spine { Joint }
+import ./spine { Frame, Joint }
 
 pub data Miter {
   // The direction of the inside of the bend, in the profile's axes. It's zero if there's no bend.
@@ -23,8 +23,10 @@ pub data Axes { x: Vec3, y: Vec3 }
 
 pub fn Axes.apply(self, point: Vec2) -> Vec3 { @x * point.x + @y * point.y }
 
-pub fn mitered_axes(joint: Joint, miter: Miter) -> Axes {
-  square = Axes { x: joint.frame.normal, y: joint.frame.binormal }
+pub fn square_axes(frame: Frame) -> Axes { Axes { x: frame.normal, y: frame.binormal } }
+
+pub fn mitered_axes(frame: Frame, miter: Miter) -> Axes {
+  square = square_axes(frame)
   extra = square.apply(miter.inward) * (miter.stretch - 1.0)
   Axes { x: square.x + extra * miter.inward.x, y: square.y + extra * miter.inward.y }
 }

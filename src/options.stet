@@ -1,4 +1,5 @@
 // What a caller can choose about a sweep, and the checks on what they pass.
+import math { pi }
 import vectors { vec3 }
 import ./geometry { Vec3, is_in_range, unit }
 import ./triangles { Ends }
@@ -16,6 +17,8 @@ pub data Options {
   up: Vec3 = vec3(0.0, 1.0, 0.0),
   // The most that a bend may stretch the profile. A limit of 4 allows a turn of 151 degrees.
   miter_limit: F64 = 4.0,
+  // Where the surface turns by more than this many radians, its normals show a sharp edge.
+  crease_angle: F64 = 35.0 * pi / 180.0,
 }
 
 pub type SweepError =
@@ -27,6 +30,7 @@ pub type SweepError =
   | bad_twist(index: Int)
   | bad_up
   | bad_miter_limit
+  | bad_crease_angle
   | too_large
 
 SweepError is Shown {
@@ -40,6 +44,7 @@ SweepError is Shown {
       :bad_twist(index) => "twist {index} isn't between -1e100 and 1e100"
       :bad_up => "the up direction has to be finite and not zero"
       :bad_miter_limit => "the miter limit isn't between 1 and 1e100"
+      :bad_crease_angle => "the crease angle isn't between 0 and pi radians"
       :too_large => "the mesh would be too large for 32-bit indexes"
     }
   }
@@ -60,6 +65,7 @@ pub fn check_input(path: [Vec3], options: Options) fails SweepError {
 
   if unit(options.up) is none { fail :bad_up }
   if not (options.miter_limit >= 1.0 and is_in_range(options.miter_limit)) { fail :bad_miter_limit }
+  if not (0.0 <= options.crease_angle <= pi) { fail :bad_crease_angle }
 }
 
 fn is_point_in_range(point: Vec3) -> Bool {

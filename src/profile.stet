@@ -3,6 +3,7 @@ import math { pi, tau }
 import vectors { vec2, vec3 }
 import ./geometry { Vec2, is_in_range, rounding_share, unit_2d }
 import ./repeats { find_runs }
+import ./triangles { after, before }
 
 // An outline may turn the wrong way by this many radians, since points that were meant to lie along
 // one side seldom do so exactly.
@@ -10,7 +11,11 @@ const angle_tolerance = 1e-6
 
 // The path runs through (0, 0), which needn't be inside the profile. The corners are distinct, and
 // go counterclockwise.
-pub type Profile { pub readonly corners: List<Vec2> } where corners.size >= 3
+pub type Profile {
+  pub readonly corners: List<Vec2>,
+  // A circle is shaded smoothly, however few sides it has.
+  pub readonly is_round: Bool = false,
+} where corners.size >= 3
 
 pub type ProfileError =
   | bad_size
@@ -36,10 +41,12 @@ pub fn Profile.circle(radius: F64, sides: Int = 16) -> Profile fails ProfileErro
   check_size(radius)
   if sides < 3 { fail :too_few_corners }
 
-  Profile.polygon(List.filled_by(sides, side => {
+  polygon = Profile.polygon(List.filled_by(sides, side => {
     angle = tau * F64(side) / F64(sides)
     vec2(angle.cos(), angle.sin()) * radius
   }))
+
+  Profile { ..polygon, is_round: true }
 }
 
 // Makes a rectangle that's centered on the path, with its width along x.
@@ -82,13 +89,13 @@ fn is_convex(turn: F64) -> Bool { -angle_tolerance <= turn < pi - rounding_share
 // Returns the angle that the outline turns through at each corner, counterclockwise.
 fn turns_at(corners: [Vec2]) -> List<F64> {
   List.filled_by(corners.size, corner => {
-    before = side_direction(corners, (corner + corners.size - 1) % corners.size)
-    after = side_direction(corners, corner)
-    before.cross(after).atan2(before.dot(after))
+    incoming = side_direction(corners, before(corner, corners.size))
+    outgoing = side_direction(corners, corner)
+    incoming.cross(outgoing).atan2(incoming.dot(outgoing))
   })
 }
 
 // Side n runs from corner n to the next.
-fn side_direction(corners: [Vec2], side: Int) -> Vec2 {
-  unit_2d(corners[(side + 1) % corners.size] - corners[side]) else panic("corners are distinct")
+pub fn side_direction(corners: [Vec2], side: Int) -> Vec2 {
+  unit_2d(corners[after(side, corners.size)] - corners[side]) else panic("corners are distinct")
 }

@@ -1,6 +1,7 @@
 // Decides which rings of vertices a tube has.
-import ./geometry { rounding_share }
-import ./spine { Joint }
+import ./geometry { Vec2, Vec3, rounding_share }
+import ./miter { Axes, Miter, mitered_axes }
+import ./spine { Frame, Joint }
 
 // A joint has one ring, and another each time that a repeat of its point changes the scale. The
 // band between two rings of one joint is a flat step.
@@ -30,3 +31,13 @@ fn is_repeat(a: Ring, b: Ring, tolerance: F64) -> Bool {
 pub fn twist_between(near: Ring, far: Ring, joints: [Joint]) -> F64 {
   if near.joint == far.joint { 0.0 } else { joints[near.joint].twist }
 }
+
+// Where a ring lies, and how large it is.
+pub data Section { frame: Frame, axes: Axes, scale: F64 }
+
+pub fn section_of(ring: Ring, joints: [Joint], miters: [Miter]) -> Section {
+  frame = joints[ring.joint].frame
+  Section { frame, axes: mitered_axes(frame, miters[ring.joint]), scale: ring.scale }
+}
+
+pub fn Section.place(self, point: Vec2) -> Vec3 { @frame.origin + @axes.apply(point * @scale) }

@@ -1,53 +1,55 @@
 // Builds the mesh, by placing the profile at each ring.
 import ./geometry { Vec2, Vec3 }
 import ./mesh { Mesh }
-import ./miter { Axes, Miter, mitered_axes }
+import ./miter { Miter }
+import ./normals { find_normals }
+import ./options { Options }
 import ./profile { Profile }
-import ./rings { Ring, twist_between }
+import ./rings { Ring, Section, section_of, twist_between }
 import ./spine { Joint }
 import ./triangles { Diagonal, Ends, after, join_rings }
+
+// A vertex has up to four normals, and the caps add two. They all need 32-bit indexes.
+pub const max_ring_vertices = (Int(u32.max_value()) - 2) / 4
 
 pub fn build_mesh(
   rings: [Ring],
   joints: [Joint],
   miters: [Miter],
   profile: Profile,
-  ends: Ends,
+  options: Options,
 ) -> Mesh {
-  axes = List.filled_by(joints.size, at => mitered_axes(joints[at], miters[at]))
-  positions = place_vertices(rings, joints, axes, profile, ends)
+  ends = options.ends
+  sections = rings.map(ring => section_of(ring, joints, miters))
   band_count = if ends is :looped { rings.size } else { rings.size - 1 }
   diagonals = List.filled_by(band_count, band => {
     outer_diagonal(twist_between(rings[band], rings[after(band, rings.size)], joints))
   })
 
-  Mesh { positions, triangles: join_rings(diagonals, profile.corners.size, ends) }
+  positions = place_vertices(sections, profile, ends)
+  normals = find_normals(positions, sections, profile, ends, options.crease_angle)
+  triangle_normals = normals.for_triangles(diagonals, ends)
+  Mesh {
+    positions,
+    triangles: join_rings(diagonals, profile.corners.size, ends),
+    normals: take normals.directions,
+    triangle_normals,
+  }
 }
 
-fn place_vertices(
-  rings: [Ring],
-  joints: [Joint],
-  axes: [Axes],
-  profile: Profile,
-  ends: Ends,
-) -> List<Vec3> {
+fn place_vertices(sections: [Section], profile: Profile, ends: Ends) -> List<Vec3> {
   var positions = List<Vec3>()
-  positions.reserve(rings.size * profile.corners.size + 2)
-  for ring in rings {
-    for corner in profile.corners { positions.push(place(corner, ring, joints, axes)) }
+  positions.reserve(sections.size * profile.corners.size + 2)
+  for section in sections {
+    for corner in profile.corners { positions.push(section.place(corner)) }
   }
 
   if ends is :capped {
     center = center_of(profile)
-    positions.push(place(center, rings[0], joints, axes))
-    positions.push(place(center, rings[rings.size - 1], joints, axes))
+    positions.extend([sections[0].place(center), sections[sections.size - 1].place(center)])
   }
 
   positions
-}
-
-fn place(point: Vec2, ring: Ring, joints: [Joint], axes: [Axes]) -> Vec3 {
-  joints[ring.joint].frame.origin + axes[ring.joint].apply(point * ring.scale)
 }
 
 // A cap fans out from here, since a fan from a corner could have triangles with no area.

@@ -1,0 +1,141 @@
+// Works out the normals, which are shared where the surface is smooth and doubled at a crease.
+//
+// They form a grid. Each ring has one row of them, or two if it's a crease, and each of the
+// profile's corners has one column, or two if it's a crease.
+import ./geometry { Vec2, Vec3, unit, unit_2d }
+import ./miter { square_axes }
+import ./profile { Profile, side_direction }
+import ./rings { Section }
+import ./triangles { Diagonal, Ends, Triangle, after, before, split_quad, triangle }
+
+// What a corner or a ring gives to the quads that end at it, and to those that start from it. The
+// two are the same where it's smooth.
+data Split { ending: Int, starting: Int }
+
+// `around` is the direction of the profile's outline at the corner.
+data Column { corner: Int, around: Vec2 }
+
+pub type Normals {
+  pub directions: List<Vec3>,
+  // Column numbers.
+  corners: List<Split>,
+  // The indexes in `directions` at which rows begin.
+  rings: List<Split>,
+}
+
+// The caps' normals come after the rows.
+pub fn find_normals(
+  positions: [Vec3],
+  sections: [Section],
+  profile: Profile,
+  ends: Ends,
+  crease_angle: F64,
+) -> Normals {
+  smooth_cos = crease_angle.cos()
+  (columns, corners) = list_columns(profile, smooth_cos)
+  (sides, last) = (profile.corners.size, sections.size - 1)
+  is_loop = ends is :looped
+
+  var directions = List<Vec3>(), rings = List<Split>()
+  directions.reserve(sections.size * columns.size + 2)
+  first_band = if is_loop { last } else { 0 }
+  var incoming = lengthwise(positions, sides, first_band, after(first_band, sections.size))
+  for ring, section in sections {
+    is_end = ring == last and not is_loop
+    outgoing = if is_end {
+      incoming
+    } else {
+      lengthwise(positions, sides, ring, after(ring, sections.size))
+    }
+
+    ending = directions.size
+    if is_crease(incoming, outgoing, smooth_cos) {
+      add_row(edit directions, columns, section, corner => incoming[corner])
+      add_row(edit directions, columns, section, corner => outgoing[corner])
+    } else {
+      add_row(edit directions, columns, section, corner => incoming[corner] + outgoing[corner])
+    }
+
+    rings.push(Split { ending, starting: directions.size - columns.size })
+    incoming = outgoing
+  }
+
+  if ends is :capped {
+    directions.extend([-sections[0].frame.tangent, sections[last].frame.tangent])
+  }
+
+  Normals { directions, corners, rings }
+}
+
+// Returns the normals' indexes for each triangle, in the order of `join_rings`.
+pub fn Normals.for_triangles(self, diagonals: [Diagonal], ends: Ends) -> List<Triangle> {
+  sides = @corners.size
+  var triangles = List<Triangle>()
+  triangles.reserve(2 * sides * @rings.size)
+  for band, diagonal in diagonals {
+    (near, far) = (@rings[band].starting, @rings[after(band, @rings.size)].ending)
+    for side in 0..sides {
+      (start, end) = (@corners[side].starting, @corners[after(side, sides)].ending)
+      triangles.extend(split_quad(near + start, near + end, far + end, far + start, diagonal))
+    }
+  }
+
+  if ends is :capped {
+    for cap in @directions.size - 2..@directions.size {
+      triangles.grow_by(sides, triangle(cap, cap, cap))
+    }
+  }
+
+  triangles
+}
+
+fn list_columns(profile: Profile, smooth_cos: F64) -> (List<Column>, List<Split>) {
+  sides = profile.corners.size
+  var columns = List<Column>(), splits = List<Split>()
+  for corner in 0..sides {
+    incoming = side_direction(profile.corners, before(corner, sides))
+    outgoing = side_direction(profile.corners, corner)
+    ending = columns.size
+    if profile.is_round or incoming.dot(outgoing) > smooth_cos {
+      around = unit_2d(incoming + outgoing) else panic("a profile never turns straight back")
+      columns.push(Column { corner, around })
+    } else {
+      columns.extend([Column { corner, around: incoming }, Column { corner, around: outgoing }])
+    }
+
+    splits.push(Split { ending, starting: columns.size - 1 })
+  }
+
+  (columns, splits)
+}
+
+// Returns the direction of each edge from one ring to another, or zero for an edge with no length.
+fn lengthwise(positions: [Vec3], sides: Int, near: Int, far: Int) -> List<Vec3> {
+  List.filled_by(sides, side => {
+    unit(positions[far * sides + side] - positions[near * sides + side]) else Vec3.zero()
+  })
+}
+
+// Judging by the surface's own edges finds a step or a sudden taper as well as a bend.
+fn is_crease(incoming: [Vec3], outgoing: [Vec3], smooth_cos: F64) -> Bool {
+  for side, direction in incoming {
+    if direction.dot(outgoing[side]) < smooth_cos { return true }
+  }
+
+  false
+}
+
+fn add_row(
+  edit directions: List<Vec3>,
+  columns: [Column],
+  section: Section,
+  along: fn(Int) -> Vec3,
+) {
+  for column in columns {
+    across = section.axes.apply(column.around).cross(along(column.corner))
+
+    // Where the surface has collapsed it faces no way at all, so the profile's own normal is used.
+    normal = unit(across) else square_axes(section.frame).apply(-column.around.perpendicular())
+    directions.push(normal)
+  }
+}
