@@ -6,6 +6,7 @@ import ./src/geometry
 import ./src/mesh as meshes
 import ./src/miter { miter_at }
 import ./src/options as sweep_options { check_input }
+import ./src/pinches { find_pinches }
 import ./src/profile as profiles
 import ./src/repeats { find_runs }
 import ./src/rings { list_rings }
@@ -28,11 +29,16 @@ pub type SweepError = sweep_options.SweepError
 pub type Mesh = meshes.Mesh
 pub type Triangle = triangles.Triangle
 pub type Frame = spine.Frame
+pub type Pinch = pinches.Pinch
+pub type PinchReason = pinches.PinchReason
 
 pub data Tube {
   mesh: Mesh,
   // A frame for each point of the path, with its twist included.
   frames: List<Frame>,
+  // The places where the tube folds into itself or narrows, in the path's order. The mesh is built
+  // all the same.
+  pinches: List<Pinch>,
 }
 
 // Sweeps the profile along the path.
@@ -55,5 +61,6 @@ pub fn sweep(path: [Vec3], profile: Profile, options: Options = Options {}) -> T
   Tube {
     mesh: build_mesh(rings, joints, miters, profile, options),
     frames: runs.run_of.map(run => joints[run].frame),
+    pinches: find_pinches(rings, joints, miters, profile.corners, is_loop),
   }
 }

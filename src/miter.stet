@@ -1,13 +1,17 @@
 // A ring at a bend lies in the plane halfway between the two segments. It's stretched toward the
 // inside and the outside of the bend, so that the tube keeps its thickness on both segments.
 import vectors { vec2 }
-import ./geometry { Vec2, Vec3, unit_2d }
+import ./geometry { Vec2, Vec3, rounding_share, unit_2d }
 import ./spine { Frame, Joint }
 
 pub data Miter {
   // The direction of the inside of the bend, in the profile's axes. It's zero if there's no bend.
   inward: Vec2,
   stretch: F64,
+  // How far the ring reaches along each segment, for each unit of distance toward the inside.
+  slope: F64,
+  // Whether the limit has shortened the stretch, which leaves the tube too thin here.
+  is_cut_short: Bool,
 }
 
 // A full miter grows without bound as a bend nears a half turn, so it's cut short at `limit`.
@@ -15,7 +19,13 @@ pub fn miter_at(joint: Joint, limit: F64) -> Miter {
   turn = joint.outgoing - joint.incoming
   inward = unit_2d(vec2(turn.dot(joint.frame.normal), turn.dot(joint.frame.binormal)))
   half_turn_cos = (joint.incoming + joint.outgoing).length() / 2.0
-  Miter { inward: inward else vec2(0.0, 0.0), stretch: min(1.0 / half_turn_cos, limit) }
+  stretch = min(1.0 / half_turn_cos, limit)
+  Miter {
+    inward: inward else vec2(0.0, 0.0),
+    stretch,
+    slope: stretch * turn.length() / 2.0,
+    is_cut_short: stretch * half_turn_cos < 1.0 - rounding_share,
+  }
 }
 
 // Maps the plane of the profile to the plane of a ring.

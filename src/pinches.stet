@@ -1,0 +1,109 @@
+// Finds where a tube folds into itself or narrows.
+import math { pi }
+import vectors { vec2 }
+import ./geometry { Vec2 }
+import ./miter { Miter }
+import ./rings { Ring }
+import ./spine { Joint }
+import ./triangles { after }
+
+// An amount that's under this share of another is put down to rounding.
+const negligible_share = 1e-6
+
+// A segment's edges are straight, so a twist narrows its middle: to 71% at a quarter turn, and to
+// nothing at a half turn.
+const max_segment_twist = pi / 2.0
+
+// `index` is a position in the caller's path. If that point is repeated, it's the first of them.
+pub data Pinch { index: Int, reason: PinchReason }
+
+pub type PinchReason =
+  // On the inside of this bend, the tube runs into its cross-section at a neighboring point.
+  | too_tight
+  // This bend is past the miter limit, so the tube is flattened.
+  | too_sharp
+  // The profile turns by more than a quarter turn between this point and the next.
+  | over_twisted
+  // The scale is 0, and this isn't an end of the tube.
+  | no_width
+
+Pinch is Shown {
+  fn text(self) -> Text {
+    match @reason {
+      :too_tight => "the bend at point {@index} is too tight for the profile"
+      :too_sharp => "the bend at point {@index} is past the miter limit"
+      :over_twisted => "the twist after point {@index} is more than a quarter turn"
+      :no_width => "the tube has no width at point {@index}"
+    }
+  }
+}
+
+pub fn find_pinches(
+  rings: [Ring],
+  joints: [Joint],
+  miters: [Miter],
+  corners: [Vec2],
+  is_loop: Bool,
+) -> List<Pinch> {
+  is_tight = find_tight_bends(rings, joints, miters, corners, is_loop)
+  var has_no_width = List.filled(joints.size, false)
+  for ring in rings {
+    is_end = not is_loop and (ring.joint == 0 or ring.joint == joints.size - 1)
+    if ring.scale == 0.0 and not is_end { has_no_width[ring.joint] = true }
+  }
+
+  var pinches = List<Pinch>()
+  for at, joint in joints {
+    index = joint.index
+    if is_tight[at] { pinches.push(Pinch { index, reason: :too_tight }) }
+    if miters[at].is_cut_short { pinches.push(Pinch { index, reason: :too_sharp }) }
+    if is_over_twisted(joint) { pinches.push(Pinch { index, reason: :over_twisted }) }
+    if has_no_width[at] { pinches.push(Pinch { index, reason: :no_width }) }
+  }
+
+  pinches
+}
+
+fn is_over_twisted(joint: Joint) -> Bool {
+  joint.twist.abs() > max_segment_twist * (1.0 + negligible_share)
+}
+
+// Returns whether each joint's bend is too tight. A band folds if a corner of either of its rings
+// reaches the plane of the other ring.
+fn find_tight_bends(
+  rings: [Ring],
+  joints: [Joint],
+  miters: [Miter],
+  corners: [Vec2],
+  is_loop: Bool,
+) -> List<Bool> {
+  var is_tight = List.filled(joints.size, false)
+  for band in 0..if is_loop { rings.size } else { rings.size - 1 } {
+    (near, far) = (rings[band], rings[after(band, rings.size)])
+    if near.joint == far.joint { continue }
+
+    // A corner's dot product with a lean is how much of the segment that miter uses up there.
+    near_lean = miters[near.joint].inward * miters[near.joint].slope
+    far_lean = miters[far.joint].inward * miters[far.joint].slope
+
+    // The twist gives the two rings different axes, and each is tested in its own.
+    segment = joints[near.joint]
+    (cos, sin) = (segment.twist.cos_full_range(), segment.twist.sin_full_range())
+    for (scale, start_lean, end_lean) in [
+      (near.scale, near_lean, far_lean.rotate(vec2(cos, sin))),
+      (far.scale, near_lean.rotate(vec2(cos, -sin)), far_lean),
+    ] {
+      for corner in corners {
+        (at_start, at_end) = (corner.dot(start_lean) * scale, corner.dot(end_lean) * scale)
+        used = at_start + at_end
+        if used < segment.length * (1.0 - negligible_share) { continue }
+
+        // An end that's straight, or that bends the other way, isn't to blame.
+        if at_start > used * negligible_share { is_tight[near.joint] = true }
+        if at_end > used * negligible_share { is_tight[far.joint] = true }
+      }
+    }
+  }
+
+  is_tight
+}

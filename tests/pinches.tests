@@ -1,0 +1,86 @@
+import math { pi }
+import tubes { Options, Pinch, PinchReason, Profile, Tube, sweep }
+import vectors { vec2, vec3 }
+import ../src/shapes { circle, path_of }
+
+fn square() -> Profile { Profile.rectangle(2.0, 2.0) }
+
+fn indexes(tube: Tube, reason: PinchReason) -> List<Int> {
+  tube.pinches.filter(pinch => pinch.reason == reason).map(pinch => pinch.index)
+}
+
+test "a right angle needs a leg that's longer than half of the profile's width" {
+  (leg, is_tight) = each((1.01, false), (1.0, true), (0.5, true))
+  path = [vec3(0.0, 0.0, -9.0), vec3(0.0, 0.0, 0.0), vec3(leg, 0.0, 0.0), vec3(9.0, 0.0, 0.0)]
+  expected: List<Pinch> = if is_tight { [Pinch { index: 1, reason: :too_tight }] } else { [] }
+  expect sweep(path, square()).pinches == expected
+}
+
+test "two bends that would each fit are too tight together, unless they turn opposite ways" {
+  start = [vec3(0.0, 0.0, -9.0), vec3(0.0, 0.0, 0.0), vec3(1.5, 0.0, 0.0)]
+  expect indexes(sweep(start + [vec3(1.5, 0.0, -9.0)], square()), :too_tight) == [1, 2]
+  expect sweep(start + [vec3(1.5, 0.0, 9.0)], square()).pinches.is_empty()
+}
+
+test "a ring pinches all around once the profile reaches its center" {
+  options = Options { ends: :looped }
+  expect sweep(circle(1.0, 100), Profile.circle(0.99), options).pinches.is_empty()
+  expect indexes(sweep(circle(1.0, 100), Profile.circle(1.01), options), :too_tight).size == 100
+}
+
+test "a loop's closing segment is checked too" {
+  path = path_of([(0, 0, 0), (0, 0, 20), (9, 0, 20), (1, 0, 0)])
+  expect indexes(sweep(path, square(), Options { ends: :looped }), :too_tight) == [0, 3]
+}
+
+test "an index counts the repeats before it, and names the first of its own" {
+  path = path_of([(0, 0, -9), (0, 0, -9), (0, 0, -9), (0, 0, 0), (0, 0, 0), (1, 0, 0)])
+  tube = sweep(path, square())
+  expect tube.pinches.map(pinch => "{pinch}")
+    == ["the bend at point 3 is too tight for the profile"]
+}
+
+test "only the part of the profile on the inside of the bend counts" {
+  path = path_of([(0, 0, -9), (0, 0, 0), (1, 0, 0)])
+  strip = Profile.rectangle(0.2, 8.0)
+  expect sweep(path, strip).pinches.is_empty()
+  expect indexes(sweep(path, strip, Options { twists: [1.5, 1.5, 1.5] }), :too_tight) == [1]
+
+  fin = [vec2(0.0, -1.0), vec2(0.0, 1.0), vec2(-5.0, 0.0)]
+  expect sweep(path, Profile.polygon(fin)).pinches.is_empty()
+  expect indexes(sweep(path, Profile.polygon(fin.map(corner => -corner))), :too_tight) == [1]
+}
+
+test "the scale counts toward the profile's size" {
+  path = path_of([(0, 0, -9), (0, 0, 0), (2, 0, 0)])
+  expect sweep(path, square()).pinches.is_empty()
+  expect indexes(sweep(path, square(), Options { scales: [1.0, 3.0, 1.0] }), :too_tight) == [1]
+}
+
+test "a bend past the miter limit is reported, and its miter is cut short" {
+  path = path_of([(0, 0, -100), (0, 0, 0), (each(0, 10), 0, -100)])
+  tube = sweep(path, square())
+  expect tube.pinches == [Pinch { index: 1, reason: :too_sharp }]
+  expect tube.mesh.positions.all(position => position.z <= 4.0)
+}
+
+test "the miter limit can be raised, and a limit of 1 allows a straight line" {
+  hairpin = path_of([(0, 0, -100), (0, 0, 0), (10, 0, -100)])
+  expect sweep(hairpin, square(), Options { miter_limit: 30.0 }).pinches.is_empty()
+  line = List.filled_by(50, at => vec3(0.1, 0.7, -0.3) * F64(at))
+  expect sweep(line, square(), Options { miter_limit: 1.0 }).pinches.is_empty()
+}
+
+test "a twist of more than a quarter turn in one segment is reported, even a whole turn" {
+  path = path_of([(0, 0, 0), (0, 0, 9), (0, 0, 18)])
+  twists: List<F64> = [0.0, pi / 2.0, pi / 2.0 + each(1.6, -pi, 2.0 * pi)]
+  expect sweep(path, square(), Options { twists }).pinches
+    == [Pinch { index: 1, reason: :over_twisted }]
+}
+
+test "a scale of 0 is a pinch anywhere but at an end" {
+  path = path_of([(0, 0, 0), (0, 0, 9), (9, 0, 9), (9, 0, 0), (5, 0, -5)])
+  scales: List<F64> = [0.0, 1.0, 0.0, 1.0, 0.0]
+  expect indexes(sweep(path, square(), Options { scales }), :no_width) == [2]
+  expect indexes(sweep(path, square(), Options { scales, ends: :looped }), :no_width) == [0, 2, 4]
+}
