@@ -12,7 +12,7 @@ import ./src/repeats { find_runs }
 import ./src/rings { list_rings }
 import ./src/spine { trace_joints }
 import ./src/surface { build_mesh, max_ring_vertices }
-import ./src/triangles
+import ./src/triangles { fewest_rings }
 import ./src/twist { apply_twist }
 
 // These are std's vectors of F64s, so `vectors.vec2` and `vectors.vec3` make them.
@@ -47,7 +47,7 @@ pub fn sweep(path: [Vec3], profile: Profile, options: Options = Options {}) -> T
   check_input(path, options)
   is_loop = options.ends is :looped
   runs = find_runs(path, is_loop)
-  needed = if is_loop { 3 } else { 2 }
+  needed = fewest_rings(options.ends)
   if runs.starts.size < needed { fail :too_few_points(needed) }
 
   scales = if options.scales.is_empty() { List.filled(path.size, 1.0) } else { options.scales }

@@ -15,9 +15,13 @@ pub const rounding_share = 1e-12
 // Returns false for a NaN too.
 pub fn is_in_range(number: F64) -> Bool { number.abs() <= max_magnitude }
 
+// Scales a vector so that its largest component is 1 or -1, which makes products of it safe from
+// overflow and underflow. A zero vector gives NaNs.
+pub fn rescaled(vector: Vec3) -> Vec3 { vector / vector.max_abs_component() }
+
 // Returns the vector scaled to a length of 1, or none if it's zero. Unlike std's `normalize`, this
 // works for a vector whose squared length would overflow or underflow.
-pub fn unit(vector: Vec3) -> Vec3? { (vector / vector.max_abs_component()).normalize() }
+pub fn unit(vector: Vec3) -> Vec3? { rescaled(vector).normalize() }
 
 pub fn unit_2d(vector: Vec2) -> Vec2? { (vector / vector.max_abs_component()).normalize() }
 

@@ -6,7 +6,7 @@ import ./geometry { Vec2, Vec3, unit, unit_2d }
 import ./miter { square_axes }
 import ./profile { Profile, side_direction }
 import ./rings { Section }
-import ./triangles { Diagonal, Ends, Triangle, after, before, split_quad, triangle }
+import ./triangles { Diagonal, Ends, Triangle, after, band_count, before, split_quad, triangle }
 
 // What a corner or a ring gives to the quads that end at it, and to those that start from it. The
 // two are the same where it's smooth.
@@ -72,10 +72,11 @@ pub fn Normals.for_triangles(self, diagonals: [Diagonal], ends: Ends) -> List<Tr
   sides = @corners.size
   var triangles = List<Triangle>()
   triangles.reserve(2 * sides * @rings.size)
-  for band, diagonal in diagonals {
+  for band in 0..band_count(@rings.size, ends) {
     (near, far) = (@rings[band].starting, @rings[after(band, @rings.size)].ending)
     for side in 0..sides {
       (start, end) = (@corners[side].starting, @corners[after(side, sides)].ending)
+      diagonal = diagonals[band * sides + side]
       triangles.extend(split_quad(near + start, near + end, far + end, far + start, diagonal))
     }
   }

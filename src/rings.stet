@@ -27,11 +27,6 @@ fn is_repeat(a: Ring, b: Ring, tolerance: F64) -> Bool {
   a.joint == b.joint and a.scale.is_near(b.scale, tolerance)
 }
 
-// Returns the twist of the band from one ring to the next.
-pub fn twist_between(near: Ring, far: Ring, joints: [Joint]) -> F64 {
-  if near.joint == far.joint { 0.0 } else { joints[near.joint].twist }
-}
-
 // Where a ring lies, and how large it is.
 pub data Section { frame: Frame, axes: Axes, scale: F64 }
 

@@ -1,13 +1,13 @@
 // Builds the mesh, by placing the profile at each ring.
-import ./geometry { Vec2, Vec3 }
+import ./geometry { Vec2, Vec3, rescaled, rounding_share }
 import ./mesh { Mesh }
 import ./miter { Miter }
 import ./normals { find_normals }
 import ./options { Options }
 import ./profile { Profile }
-import ./rings { Ring, Section, section_of, twist_between }
+import ./rings { Ring, Section, section_of }
 import ./spine { Joint }
-import ./triangles { Diagonal, Ends, after, join_rings }
+import ./triangles { Diagonal, Ends, after, band_count, join_rings }
 
 // A vertex has up to four normals, and the caps add two. They all need 32-bit indexes.
 pub const max_ring_vertices = (Int(u32.max_value()) - 2) / 4
@@ -21,17 +21,14 @@ pub fn build_mesh(
 ) -> Mesh {
   ends = options.ends
   sections = rings.map(ring => section_of(ring, joints, miters))
-  band_count = if ends is :looped { rings.size } else { rings.size - 1 }
-  diagonals = List.filled_by(band_count, band => {
-    outer_diagonal(twist_between(rings[band], rings[after(band, rings.size)], joints))
-  })
-
+  sides = profile.corners.size
   positions = place_vertices(sections, profile, ends)
+  diagonals = choose_diagonals(positions, rings.size, sides, ends)
   normals = find_normals(positions, sections, profile, ends, options.crease_angle)
   triangle_normals = normals.for_triangles(diagonals, ends)
   Mesh {
     positions,
-    triangles: join_rings(diagonals, profile.corners.size, ends),
+    triangles: join_rings(rings.size, sides, ends, diagonals),
     normals: take normals.directions,
     triangle_normals,
   }
@@ -59,8 +56,24 @@ fn center_of(profile: Profile) -> Vec2 {
   total / F64(profile.corners.size)
 }
 
-// A twisted quad isn't flat, and this diagonal folds it outward. With the other, the two faces of a
-// thin ribbon would pass through each other.
-fn outer_diagonal(twist: F64) -> Diagonal {
-  if twist > 0.0 { :backward } else { :forward }
+fn choose_diagonals(positions: [Vec3], rings: Int, sides: Int, ends: Ends) -> List<Diagonal> {
+  var diagonals = List<Diagonal>()
+  diagonals.reserve(rings * sides)
+  for band in 0..band_count(rings, ends) {
+    (near, far) = (positions[band * sides..], positions[after(band, rings) * sides..])
+    for side in 0..sides {
+      next = after(side, sides)
+      diagonals.push(outer_diagonal(near[side], near[next], far[next], far[side]))
+    }
+  }
+
+  diagonals
+}
+
+// A quad isn't flat if it twists, or tapers into a bend, and this diagonal folds it outward. With
+// the other, the two faces of a thin ribbon could pass through each other.
+fn outer_diagonal(a: Vec3, b: Vec3, c: Vec3, d: Vec3) -> Diagonal {
+  // An edge with no length makes this a NaN, and then either diagonal will do.
+  warp = rescaled(b - a).cross(rescaled(c - d)).dot(rescaled(d - a))
+  if warp > rounding_share { :backward } else { :forward }
 }

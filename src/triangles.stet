@@ -13,18 +13,26 @@ pub type Triangle = [u32; 3]
 // from its second on this ring to its first on the next (backward).
 pub type Diagonal = forward | backward
 
-// Returns the two triangles of each quad, band by band, and then the first cap and the last.
-// `diagonals` has an item for each band.
-pub fn join_rings(diagonals: [Diagonal], sides: Int, ends: Ends) -> List<Triangle> {
-  require sides >= 3, diagonals.size >= if ends is :looped { 3 } else { 1 }
+// With two rings, a loop's bands would lie along the same edges.
+pub fn fewest_rings(ends: Ends) -> Int {
+  if ends is :looped { 3 } else { 2 }
+}
 
-  rings = if ends is :looped { diagonals.size } else { diagonals.size + 1 }
+pub fn band_count(rings: Int, ends: Ends) -> Int {
+  if ends is :looped { rings } else { rings - 1 }
+}
+
+// Returns the two triangles of each quad, band by band, and then the first cap and the last.
+// `diagonals` has an item for each quad, in the same order.
+pub fn join_rings(rings: Int, sides: Int, ends: Ends, diagonals: [Diagonal]) -> List<Triangle> {
+  require sides >= 3, rings >= fewest_rings(ends), diagonals.size == band_count(rings, ends) * sides
+
   var triangles = List<Triangle>()
   triangles.reserve(2 * sides * rings)
-  for band, diagonal in diagonals {
+  for band in 0..band_count(rings, ends) {
     (near, far) = (band * sides, after(band, rings) * sides)
     for side in 0..sides {
-      next = after(side, sides)
+      (next, diagonal) = (after(side, sides), diagonals[near + side])
       triangles.extend(split_quad(near + side, near + next, far + next, far + side, diagonal))
     }
   }

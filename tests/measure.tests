@@ -12,3 +12,26 @@ pub fn facing(mesh: Mesh, triangle: Triangle) -> Vec3 {
 pub fn volume(mesh: Mesh) -> F64 {
   mesh.triangles.sum(triangle => mesh.positions[triangle[0]].dot(facing(mesh, triangle))) / 6.0
 }
+
+// Whether an edge of one of these triangles passes through the inside of another.
+pub fn crosses_itself(mesh: Mesh, triangles: [Triangle]) -> Bool {
+  triangles.any(target => triangles.any(other => [0, 1, 2].any(at => {
+    (from, to) = (other[at], other[(at + 1) % 3])
+    not target.has(from)
+      and not target.has(to)
+      and pierces(mesh.positions[from], mesh.positions[to], mesh, target)
+  })))
+}
+
+fn pierces(from: Vec3, to: Vec3, mesh: Mesh, triangle: Triangle) -> Bool {
+  [a, b, c] = arrays.map(triangle, index => mesh.positions[index])
+  if signed_volume(a, b, c, from) * signed_volume(a, b, c, to) > -1e-18 { return false }
+  sides = [
+    signed_volume(from, to, a, b),
+    signed_volume(from, to, b, c),
+    signed_volume(from, to, c, a),
+  ]
+  sides.all(side => side > 1e-9) or sides.all(side => side < -1e-9)
+}
+
+fn signed_volume(a: Vec3, b: Vec3, c: Vec3, d: Vec3) -> F64 { (b - a).cross(c - a).dot(d - a) }

@@ -1,6 +1,7 @@
 import tubes { Options, Profile, sweep }
+import vectors { vec2 }
 import ../src/shapes { GridPoint, circle, grid_path, path_of, unpaired_edges }
-import ./measure { volume }
+import ./measure { crosses_itself, volume }
 
 fn square() -> Profile { Profile.rectangle(1.0, 1.0) }
 
@@ -29,6 +30,14 @@ test "steps and tips leave no holes" (points: [(GridPoint, u8)]) {
   scales = List.filled(3, 1.0) + points.map(item => F64(item.1 % 3))
   mesh = sweep(path, square(), Options { ends: each(:capped, :looped), scales }).mesh
   expect unpaired_edges(mesh.triangles).is_empty()
+}
+
+test "the faces of a ribbon that tapers into a bend don't cross" {
+  lift = vec2(0.0, each(1.0, -1.0))
+  ribbon = Profile.polygon(Profile.rectangle(2.0, 0.01).corners.map(corner => corner + lift))
+  path = path_of([(0, 0, 0), (0, 0, 5), (5, 0, 5)])
+  tube = sweep(path, ribbon, Options { scales: [0.5, 1.5, 0.5] })
+  expect tube.pinches.is_empty() and not crosses_itself(tube.mesh, tube.mesh.triangles)
 }
 
 test "a bad scale is refused" {
