@@ -2,7 +2,8 @@
 //
 // They form a grid. Each ring has one row of them, or two if it's a crease, and each of the
 // profile's corners has one column, or two if it's a crease.
-import ./geometry { Vec2, Vec3, unit, unit_2d }
+import ./geometry { Vec2, Vec3, rescaled, unit, unit_2d }
+import ./mesh { Mesh }
 import ./miter { square_axes }
 import ./profile { Profile, side_direction }
 import ./rings { Section }
@@ -88,6 +89,21 @@ pub fn Normals.for_triangles(self, diagonals: [Diagonal], ends: Ends) -> List<Tr
   }
 
   triangles
+}
+
+// Where a quad is badly warped, a shared normal can end up behind one of its triangles, and would
+// light it from inside. Such a corner gets the triangle's own normal.
+pub fn replace_backward_normals(edit mesh: Mesh) {
+  for at, [a, b, c] in mesh.triangles {
+    start = mesh.positions[a]
+    facing = rescaled(mesh.positions[b] - start).cross(rescaled(mesh.positions[c] - start))
+    for edit index in mesh.triangle_normals[at] {
+      if mesh.normals[index].dot(facing) > 0.0 { continue }
+      normal = unit(facing) else break  // A triangle with no area doesn't face any way.
+      index = u32(mesh.normals.size)
+      mesh.normals.push(normal)
+    }
+  }
 }
 
 fn list_columns(profile: Profile, smooth_cos: F64) -> (List<Column>, List<Split>) {

@@ -2,15 +2,16 @@
 import ./geometry { Vec2, Vec3, rescaled, rounding_share }
 import ./mesh { Mesh }
 import ./miter { Miter }
-import ./normals { find_normals }
+import ./normals { find_normals, replace_backward_normals }
 import ./options { Options }
 import ./profile { Profile }
 import ./rings { Ring, Section, section_of }
 import ./spine { Joint }
 import ./triangles { Diagonal, Ends, after, band_count, join_rings }
 
-// A vertex has up to four normals, and the caps add two. They all need 32-bit indexes.
-pub const max_ring_vertices = (Int(u32.max_value()) - 2) / 4
+// Every normal needs a 32-bit index. For each vertex, there are up to four shared normals and six
+// replacements, and the caps add two.
+pub const max_ring_vertices = (Int(u32.max_value()) - 2) / 10
 
 pub fn build_mesh(
   rings: [Ring],
@@ -26,12 +27,15 @@ pub fn build_mesh(
   diagonals = choose_diagonals(positions, rings.size, sides, ends)
   normals = find_normals(positions, sections, profile, ends, options.crease_angle)
   triangle_normals = normals.for_triangles(diagonals, ends)
-  Mesh {
+  var mesh = Mesh {
     positions,
     triangles: join_rings(rings.size, sides, ends, diagonals),
     normals: take normals.directions,
     triangle_normals,
   }
+
+  replace_backward_normals(edit mesh)
+  mesh
 }
 
 fn place_vertices(sections: [Section], profile: Profile, ends: Ends) -> List<Vec3> {

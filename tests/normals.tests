@@ -59,6 +59,12 @@ test "the crease angle decides which corners and bends are sharp" {
   expect sweep(path, polygon, Options { crease_angle }) fails :bad_crease_angle
 }
 
+test "no normal is behind its triangle, even in a short, hard twist" {
+  path = [vec3(0.0, 0.0, 0.0), vec3(0.0, 0.0, 0.1), vec3(0.0, 0.0, 0.2)]
+  mesh = sweep(path, Profile.rectangle(2.0, 0.5), Options { twists: [0.0, 1.4, 0.0] }).mesh
+  expect all_normals(mesh, (normal, _, face) => normal.dot(face) > 0.0)
+}
+
 test "a tube with no width has its profile's normals" {
   options = Options { ends: :open, scales: [0.0, 0.0] }
   mesh = sweep(path_of([(0, 0, 0), (0, 0, 1)]), Profile.circle(1.0, 4), options).mesh
