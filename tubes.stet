@@ -61,6 +61,6 @@ pub fn sweep(path: [Vec3], profile: Profile, options: Options = Options {}) -> T
   Tube {
     mesh: build_mesh(rings, joints, miters, profile, options),
     frames: runs.run_of.map(run => joints[run].frame),
-    pinches: find_pinches(rings, joints, miters, profile.corners, is_loop),
+    pinches: find_pinches(rings, joints, miters, profile.corners, options.ends),
   }
 }

@@ -5,7 +5,7 @@ import ./geometry { Vec2 }
 import ./miter { Miter }
 import ./rings { Ring }
 import ./spine { Joint }
-import ./triangles { after }
+import ./triangles { Ends, after, band_count }
 
 // An amount that's under this share of another is put down to rounding.
 const negligible_share = 1e-6
@@ -43,12 +43,12 @@ pub fn find_pinches(
   joints: [Joint],
   miters: [Miter],
   corners: [Vec2],
-  is_loop: Bool,
+  ends: Ends,
 ) -> List<Pinch> {
-  is_tight = find_tight_bends(rings, joints, miters, corners, is_loop)
+  is_tight = find_tight_bends(rings, joints, miters, corners, ends)
   var has_no_width = List.filled(joints.size, false)
   for ring in rings {
-    is_end = not is_loop and (ring.joint == 0 or ring.joint == joints.size - 1)
+    is_end = ends is not :looped and (ring.joint == 0 or ring.joint == joints.size - 1)
     if ring.scale == 0.0 and not is_end { has_no_width[ring.joint] = true }
   }
 
@@ -69,16 +69,16 @@ fn is_over_twisted(joint: Joint) -> Bool {
 }
 
 // Returns whether each joint's bend is too tight. A band folds if a corner of either of its rings
-// reaches the plane of the other ring.
+// reaches the plane of the other ring, or if an edge between them doesn't run forward.
 fn find_tight_bends(
   rings: [Ring],
   joints: [Joint],
   miters: [Miter],
   corners: [Vec2],
-  is_loop: Bool,
+  ends: Ends,
 ) -> List<Bool> {
   var is_tight = List.filled(joints.size, false)
-  for band in 0..if is_loop { rings.size } else { rings.size - 1 } {
+  for band in 0..band_count(rings.size, ends) {
     (near, far) = (rings[band], rings[after(band, rings.size)])
     if near.joint == far.joint { continue }
 
@@ -86,15 +86,19 @@ fn find_tight_bends(
     near_lean = miters[near.joint].inward * miters[near.joint].slope
     far_lean = miters[far.joint].inward * miters[far.joint].slope
 
-    // The twist gives the two rings different axes, and each is tested in its own.
+    // These are the leans as the other ring sees them, since the twist gives it different axes.
     segment = joints[near.joint]
     (cos, sin) = (segment.twist.cos_full_range(), segment.twist.sin_full_range())
-    for (scale, start_lean, end_lean) in [
-      (near.scale, near_lean, far_lean.rotate(vec2(cos, sin))),
-      (far.scale, near_lean.rotate(vec2(cos, -sin)), far_lean),
+    near_lean_at_far = near_lean.rotate(vec2(cos, -sin))
+    far_lean_at_near = far_lean.rotate(vec2(cos, sin))
+
+    for (start_lean, end_lean) in [
+      (near_lean * near.scale, far_lean_at_near * near.scale),  // The near ring's corners
+      (near_lean_at_far * far.scale, far_lean * far.scale),     // The far ring's corners
+      (near_lean * near.scale, far_lean * far.scale),           // The edges between them
     ] {
       for corner in corners {
-        (at_start, at_end) = (corner.dot(start_lean) * scale, corner.dot(end_lean) * scale)
+        (at_start, at_end) = (corner.dot(start_lean), corner.dot(end_lean))
         used = at_start + at_end
         if used < segment.length * (1.0 - negligible_share) { continue }
 

@@ -57,6 +57,13 @@ test "the scale counts toward the profile's size" {
   expect indexes(sweep(path, square(), Options { scales: [1.0, 3.0, 1.0] }), :too_tight) == [1]
 }
 
+test "an S bend is too tight if a twist puts one corner on the inside of both turns" {
+  path = [vec3(0.0, 0.0, -9.0), vec3(0.0, 0.0, 0.0), vec3(1.5, 0.0, 0.0), vec3(1.5, 0.0, 9.0)]
+  expect sweep(path, square()).pinches.is_empty()
+  twisted = sweep(path, square(), Options { twists: [0.0, 0.0, pi / 2.0, pi / 2.0] })
+  expect indexes(twisted, :too_tight) == [1, 2]
+}
+
 test "a bend past the miter limit is reported, and its miter is cut short" {
   path = path_of([(0, 0, -100), (0, 0, 0), (each(0, 10), 0, -100)])
   tube = sweep(path, square())

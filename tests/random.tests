@@ -44,10 +44,17 @@ fn height_above(frame: Frame, position: Vec3) -> F64 {
   (position - frame.origin).dot(frame.tangent)
 }
 
-// Whether the rings at the two ends of a segment reach through each other's planes.
+// Whether the rings at the two ends of a segment reach through each other's planes, or an edge
+// between them runs backward.
 fn Job.folds(self, tube: Tube, start: Int, end: Int) -> Bool {
-  @ring(tube, end).any(position => height_above(tube.frames[start], position) <= 0.0)
-    or @ring(tube, start).any(position => height_above(tube.frames[end], position) >= 0.0)
+  (near, far) = (@ring(tube, start), @ring(tube, end))
+  for side in 0..near.size {
+    if height_above(tube.frames[start], far[side]) <= 0.0 { return true }
+    if height_above(tube.frames[end], near[side]) >= 0.0 { return true }
+    if (far[side] - near[side]).dot(@path[end] - @path[start]) <= 0.0 { return true }
+  }
+
+  false
 }
 
 test "every fold is reported, and every tight bend is beside a fold" (seed: u32, ends: Ends) {
