@@ -28,6 +28,7 @@ pub type SweepError = sweep_options.SweepError
 
 pub type Mesh = meshes.Mesh
 pub type Triangle = triangles.Triangle
+pub type VertexBuffers = meshes.VertexBuffers
 pub type Frame = spine.Frame
 pub type Pinch = pinches.Pinch
 pub type PinchReason = pinches.PinchReason
