@@ -3,6 +3,7 @@
 //
 // Vertices are numbered ring by ring, followed by the centers of the two caps. A band is the strip
 // of quads between one ring and the next.
+import ./edges { band_runs, cap_runs, is_sleeve, is_watertight, times_run }
 
 pub type Ends = capped | looped | open
 
@@ -27,25 +28,87 @@ pub fn band_count(rings: Int, ends: Ends) -> Int {
 pub fn join_rings(rings: Int, sides: Int, ends: Ends, diagonals: [Diagonal]) -> List<Triangle> {
   require sides >= 3, rings >= fewest_rings(ends), diagonals.size == band_count(rings, ends) * sides
 
+  claim if ends is not :open { is_watertight(result) and result.size == 2 * rings * sides }
+
   var triangles = List<Triangle>()
-  triangles.reserve(2 * sides * rings)
-  for band in 0..band_count(rings, ends) {
-    (near, far) = (band * sides, after(band, rings) * sides)
-    for side in 0..sides {
-      (next, diagonal) = (after(side, sides), diagonals[near + side])
-      triangles.extend(split_quad(near + side, near + next, far + next, far + side, diagonal))
-    }
+  triangles.reserve(2 * rings * sides)
+
+  // This is the first vertex of the last ring that's been joined.
+  var last = 0
+  for band in 0..rings - 1 {
+    invariant last == band * sides and triangles.size == 2 * last
+    invariant is_sleeve(triangles, sides, last)
+
+    add_band(edit triangles, last, last + sides, diagonals[last..last + sides])
+    last += sides
   }
 
-  if ends is :capped {
-    (center, last) = (rings * sides, (rings - 1) * sides)
-    for side in 0..sides { triangles.push(triangle(center, after(side, sides), side)) }
-    for side in 0..sides {
-      triangles.push(triangle(center + 1, last + side, last + after(side, sides)))
+  match ends {
+    :looped => add_band(edit triangles, last, 0, diagonals[last..last + sides])
+    :capped => {
+      add_cap(edit triangles, 0, sides, center: last + sides, faces_forward: false)
+      add_cap(edit triangles, last, sides, center: last + sides + 1, faces_forward: true)
     }
+    :open => {}
   }
 
   triangles
+}
+
+// Joins the ring whose first vertex is `near` to the one whose first is `far`.
+fn add_band(edit triangles: List<Triangle>, near: Int, far: Int, diagonals: [Diagonal]) {
+  proved require diagonals.size >= 3 and (far - near).abs() >= diagonals.size
+
+  claim triangles.size == old triangles.size + 2 * diagonals.size
+  claim every a: Int, b: Int {
+    times_run(triangles, a, b)
+      == times_run(old triangles, a, b) + Int(band_runs(near, far, diagonals, diagonals.size, a, b))
+  }
+
+  for side, diagonal in diagonals {
+    invariant triangles.size == old triangles.size + 2 * side
+    invariant every a: Int, b: Int {
+      times_run(triangles, a, b)
+        == times_run(old triangles, a, b) + Int(band_runs(near, far, diagonals, side, a, b))
+    }
+
+    next = after(side, diagonals.size)
+    [first, second] = split_quad(near + side, near + next, far + next, far + side, diagonal)
+    triangles.push(first)
+    triangles.push(second)
+  }
+}
+
+// Fans out from `center` to the ring whose first vertex is `ring`.
+fn add_cap(
+  edit triangles: List<Triangle>,
+  ring: Int,
+  sides: Int,
+  center: Int,
+  faces_forward: Bool,
+) {
+  proved require sides >= 3 and center >= ring + sides
+
+  claim triangles.size == old triangles.size + sides
+  claim every a: Int, b: Int {
+    times_run(triangles, a, b)
+      == times_run(old triangles, a, b)
+        + Int(cap_runs(ring, sides, center, faces_forward, sides, a, b))
+  }
+
+  for side in 0..sides {
+    invariant triangles.size == old triangles.size + side
+    invariant every a: Int, b: Int {
+      times_run(triangles, a, b)
+        == times_run(old triangles, a, b)
+          + Int(cap_runs(ring, sides, center, faces_forward, side, a, b))
+    }
+
+    (start, end) = (ring + side, ring + after(side, sides))
+    triangles.push(
+      if faces_forward { triangle(center, start, end) } else { triangle(center, end, start) }
+    )
+  }
 }
 
 // The corners go counterclockwise, and the first two are on the nearer ring.
