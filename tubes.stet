@@ -2,6 +2,7 @@
 
 pub module
 
+import ./src/edges { indexes_below, is_watertight }
 import ./src/geometry
 import ./src/mesh as meshes
 import ./src/miter { miter_at }
@@ -45,6 +46,14 @@ pub data Tube {
 // Sweeps the profile along the path.
 pub fn sweep(path: [Vec3], profile: Profile, options: Options = Options {}) -> Tube
     fails SweepError {
+  claim if succeeds and options.ends is not :open {
+    is_watertight(result.mesh.triangles) and result.mesh.triangles.size > 0
+  }
+
+  claim if succeeds {
+    indexes_below(result.mesh.triangles, result.mesh.positions.size)
+  }
+
   check_input(path, options)
   is_loop = options.ends is :looped
   runs = find_runs(path, is_loop)

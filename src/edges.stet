@@ -21,6 +21,28 @@ pub spec fn is_watertight(triangles: [Triangle]) -> Bool {
   }
 }
 
+// The specification's own words follow from that.
+pub proof fn every_edge_has_two_triangles(triangles: [Triangle], a: Int, b: Int) {
+  require is_watertight(triangles)
+
+  claim triangles.count(triangle => runs_from(triangle, a, b) or runs_from(triangle, b, a)) is 0 | 2
+
+  prove every triangle in triangles {
+    not runs_from(triangle, a, a) and not runs_from(triangle, b, b)
+  } by {
+    prove times_run(triangles, a, a) == 0 and times_run(triangles, b, b) == 0
+  }
+
+  prove triangles.count(triangle => runs_from(triangle, a, b) or runs_from(triangle, b, a))
+    == times_run(triangles, a, b) + times_run(triangles, b, a)
+}
+
+pub spec fn indexes_below(triangles: [Triangle], limit: Int) -> Bool {
+  every triangle in triangles {
+    triangle[0] < limit and triangle[1] < limit and triangle[2] < limit
+  }
+}
+
 // Whether one of a ring's first `done` sides goes from its corner `i` to its corner `j`.
 spec fn is_side(sides: Int, done: Int, i: Int, j: Int) -> Bool {
   0 <= i < done and j == if i + 1 == sides { 0 } else { i + 1 }

@@ -1,4 +1,5 @@
 // Builds the mesh, by placing the profile at each ring.
+import ./edges { indexes_below, is_watertight }
 import ./geometry { Vec2, Vec3, rescaled, rounding_share }
 import ./mesh { Mesh }
 import ./miter { Miter }
@@ -20,6 +21,12 @@ pub fn build_mesh(
   profile: Profile,
   options: Options,
 ) -> Mesh {
+  claim if options.ends is not :open {
+    is_watertight(result.triangles) and result.triangles.size > 0
+  }
+
+  claim indexes_below(result.triangles, result.positions.size)
+
   ends = options.ends
   sections = rings.map(ring => section_of(ring, joints, miters))
   sides = profile.corners.size
@@ -39,9 +46,13 @@ pub fn build_mesh(
 }
 
 fn place_vertices(sections: [Section], profile: Profile, ends: Ends) -> List<Vec3> {
+  claim result.size == sections.size * profile.corners.size + if ends is :capped { 2 } else { 0 }
+
   var positions = List<Vec3>()
   positions.reserve(sections.size * profile.corners.size + 2)
-  for section in sections {
+  for at, section in sections {
+    invariant positions.size == at * profile.corners.size
+
     for corner in profile.corners { positions.push(section.place(corner)) }
   }
 

@@ -3,7 +3,7 @@
 //
 // Vertices are numbered ring by ring, followed by the centers of the two caps. A band is the strip
 // of quads between one ring and the next.
-import ./edges { band_runs, cap_runs, is_sleeve, is_watertight, times_run }
+import ./edges { band_runs, cap_runs, indexes_below, is_sleeve, is_watertight, times_run }
 
 pub type Ends = capped | looped | open
 
@@ -29,6 +29,7 @@ pub fn join_rings(rings: Int, sides: Int, ends: Ends, diagonals: [Diagonal]) -> 
   require sides >= 3, rings >= fewest_rings(ends), diagonals.size == band_count(rings, ends) * sides
 
   claim if ends is not :open { is_watertight(result) and result.size == 2 * rings * sides }
+  claim indexes_below(result, rings * sides + if ends is :capped { 2 } else { 0 })
 
   var triangles = List<Triangle>()
   triangles.reserve(2 * rings * sides)
@@ -37,7 +38,7 @@ pub fn join_rings(rings: Int, sides: Int, ends: Ends, diagonals: [Diagonal]) -> 
   var last = 0
   for band in 0..rings - 1 {
     invariant last == band * sides and triangles.size == 2 * last
-    invariant is_sleeve(triangles, sides, last)
+    invariant is_sleeve(triangles, sides, last) and indexes_below(triangles, last + sides)
 
     add_band(edit triangles, last, last + sides, diagonals[last..last + sides])
     last += sides
@@ -59,7 +60,10 @@ pub fn join_rings(rings: Int, sides: Int, ends: Ends, diagonals: [Diagonal]) -> 
 fn add_band(edit triangles: List<Triangle>, near: Int, far: Int, diagonals: [Diagonal]) {
   proved require diagonals.size >= 3 and (far - near).abs() >= diagonals.size
 
+  spec limit = max(near, far) + diagonals.size
+
   claim triangles.size == old triangles.size + 2 * diagonals.size
+  claim if indexes_below(old triangles, limit) { indexes_below(triangles, limit) }
   claim every a: Int, b: Int {
     times_run(triangles, a, b)
       == times_run(old triangles, a, b) + Int(band_runs(near, far, diagonals, diagonals.size, a, b))
@@ -67,6 +71,7 @@ fn add_band(edit triangles: List<Triangle>, near: Int, far: Int, diagonals: [Dia
 
   for side, diagonal in diagonals {
     invariant triangles.size == old triangles.size + 2 * side
+    invariant if indexes_below(old triangles, limit) { indexes_below(triangles, limit) }
     invariant every a: Int, b: Int {
       times_run(triangles, a, b)
         == times_run(old triangles, a, b) + Int(band_runs(near, far, diagonals, side, a, b))
@@ -90,6 +95,7 @@ fn add_cap(
   proved require sides >= 3 and center >= ring + sides
 
   claim triangles.size == old triangles.size + sides
+  claim if indexes_below(old triangles, center + 1) { indexes_below(triangles, center + 1) }
   claim every a: Int, b: Int {
     times_run(triangles, a, b)
       == times_run(old triangles, a, b)
