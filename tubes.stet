@@ -54,6 +54,12 @@ pub fn sweep(path: [Vec3], profile: Profile, options: Options = Options {}) -> T
     indexes_below(result.mesh.triangles, result.mesh.positions.size)
   }
 
+  claim if succeeds {
+    result.frames.size == path.size and every at in 1..path.size {
+      if path[at] == path[at - 1] { identical(result.frames[at], result.frames[at - 1]) }
+    }
+  }
+
   check_input(path, options)
   is_loop = options.ends is :looped
   runs = find_runs(path, is_loop)

@@ -14,17 +14,28 @@ pub data Runs {
 
 // Neighboring runs start at different places, and so do the last and the first of a closed list.
 pub fn find_runs(points: [Vec3], is_closed: Bool) -> Runs {
+  claim result.run_of.size == points.size
+  claim every at in 1..points.size {
+    if points[at] == points[at - 1] { result.run_of[at] == result.run_of[at - 1] }
+  }
+
   var largest = 0.0
   for point in points { largest = max(largest, point.max_abs_component()) }
   tolerance = largest * rounding_share
 
   var starts = List<Int>(), run_of = List<Int>()
   for index, point in points {
-    // Comparing with the run's first point keeps many tiny steps from adding up unnoticed.
-    if not (starts.last() is some(start) and is_repeat(point, points[start], tolerance)) {
-      starts.push(index)
+    invariant run_of.size == index and (index == 0 or run_of[index - 1] == starts.size - 1)
+    invariant starts.is_empty() == (index == 0)
+    invariant every at in 1..index {
+      if points[at] == points[at - 1] { run_of[at] == run_of[at - 1] }
     }
 
+    // Comparing with the run's first point keeps many tiny steps from adding up unnoticed. An exact
+    // repeat has a test of its own, so that the claim doesn't rest on float arithmetic.
+    is_same_run = starts.last() is some(start)
+      and (point == points[index - 1] or is_repeat(point, points[start], tolerance))
+    if not is_same_run { starts.push(index) }
     run_of.push(starts.size - 1)
   }
 
