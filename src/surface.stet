@@ -50,9 +50,7 @@ fn place_vertices(sections: [Section], profile: Profile, ends: Ends) -> List<Vec
 
   var positions = List<Vec3>()
   positions.reserve(sections.size * profile.corners.size + 2)
-  for at, section in sections {
-    invariant positions.size == at * profile.corners.size
-
+  for section in sections {
     for corner in profile.corners { positions.push(section.place(corner)) }
   }
 

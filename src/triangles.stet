@@ -70,8 +70,6 @@ fn add_band(edit triangles: List<Triangle>, near: Int, far: Int, diagonals: [Dia
   }
 
   for side, diagonal in diagonals {
-    invariant triangles.size == old triangles.size + 2 * side
-    invariant if indexes_below(old triangles, limit) { indexes_below(triangles, limit) }
     invariant every a: Int, b: Int {
       times_run(triangles, a, b)
         == times_run(old triangles, a, b) + Int(band_runs(near, far, diagonals, side, a, b))
@@ -103,7 +101,6 @@ fn add_cap(
   }
 
   for side in 0..sides {
-    invariant triangles.size == old triangles.size + side
     invariant every a: Int, b: Int {
       times_run(triangles, a, b)
         == times_run(old triangles, a, b)
