@@ -1,10 +1,13 @@
 // Measurements of a finished tube, which use only what a caller sees.
-import arrays
 import tubes { Mesh, Triangle, Vec3 }
+
+fn corners_of(mesh: Mesh, triangle: Triangle) -> (Vec3, Vec3, Vec3) {
+  (mesh.positions[triangle[0]], mesh.positions[triangle[1]], mesh.positions[triangle[2]])
+}
 
 // Returns the direction that a triangle faces, with a length of twice its area.
 pub fn facing(mesh: Mesh, triangle: Triangle) -> Vec3 {
-  [a, b, c] = arrays.map(triangle, index => mesh.positions[index])
+  (a, b, c) = corners_of(mesh, triangle)
   (b - a).cross(c - a)
 }
 
@@ -24,7 +27,7 @@ pub fn crosses_itself(mesh: Mesh, triangles: [Triangle]) -> Bool {
 }
 
 fn pierces(from: Vec3, to: Vec3, mesh: Mesh, triangle: Triangle) -> Bool {
-  [a, b, c] = arrays.map(triangle, index => mesh.positions[index])
+  (a, b, c) = corners_of(mesh, triangle)
   if signed_volume(a, b, c, from) * signed_volume(a, b, c, to) > -1e-18 { return false }
   sides = [
     signed_volume(from, to, a, b),
