@@ -1,8 +1,9 @@
 # Notes
 
 ## Open questions about the spec
-- **Is an edge a pair of indexes?** Taken as yes. A cap or a square corner needs two normals at one position, so normals have indexes of their own, and no position is doubled for them.
-- **Is it a pinch when two distant parts of a path pass through each other?** Taken as no. Only neighboring points are compared.
+- **Is an edge a pair of indexes?** Taken as yes. A cap or a square corner needs two normals at one position, so normals have indexes of their own, and no position is doubled for them. At a scale of 0, a ring's positions coincide but stay separate.
+- **Is every self-intersection a pinch?** Taken as no. Only neighboring points are compared, so distant parts of a path can pass through each other unreported. So can the faces of one segment that twists hard beside a sharp bend: about 1 in 3,500 random tubes with no pinches did, all with a twist of over 30° in that segment.
+- **May a loop close on a symmetry of its profile,** such as a half turn of a ribbon? Taken as no, since the frames would jump at the seam. So there are no Möbius strips.
 
 ## Rules that must always hold
 1. A capped or looped tube has no holes: every edge belongs to exactly two triangles.
@@ -10,5 +11,17 @@
 3. A loop has no seam: its leftover twist is spread over its whole length.
 4. Any bend that's too tight for the profile is reported, by its index in the path that I passed.
 5. The tube keeps its thickness through a bend, unless that bend is reported.
-6. Where nothing is reported, the triangles and their normals face outward.
+6. Where nothing is reported, the mesh faces outward, and no normal is behind its triangle.
 7. I get a mesh of finite numbers and valid indexes, or a failure that says what's wrong with my input.
+
+## Other rules
+- A point repeats its neighbor if they differ by at most 1e-12 of the path's largest coordinate. A profile's corners and a path's scales are compared in the same way.
+- Repeats share the first one's frame, twist and pinch index. The exception is the twist of a point that closes a loop, which says how far the last segment turns.
+- If a loop doesn't repeat its first point, its last segment twists toward the first angle, but no faster than its fastest other segment.
+- A path needs 2 points apart from repeats, and a loop needs 3.
+- A path that goes straight back turns about the profile's untwisted y axis. If a path starts along `up`, the first frame is some frame at right angles to it.
+- A bend is too tight if a ring reaches its neighbor's plane, or an edge between them doesn't run forward. Just touching counts. So a sharp corner needs its neighboring points to be beyond its miter, even on straight legs.
+- Where two bends share the blame for a fold, both are reported. A point can have several reasons, and pinches come in the path's order.
+- A profile may go either way around, have points along a side, and leave out (0, 0). A dent of up to 1e-6 radians is accepted.
+- Coordinates, scales, twists and the miter limit are at most 1e100 in size, so that no vertex overflows. Rings × sides is at most about 429 million, so that indexes fit in 32 bits.
+- Positions come ring by ring in the path's order, and then the centers of the two caps.
