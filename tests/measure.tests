@@ -11,6 +11,12 @@ pub fn facing(mesh: Mesh, triangle: Triangle) -> Vec3 {
   (b - a).cross(c - a)
 }
 
+// Whether two of a triangle's corners are in one place, as at a tip, so that it faces no way.
+pub fn is_collapsed(mesh: Mesh, triangle: Triangle) -> Bool {
+  (a, b, c) = corners_of(mesh, triangle)
+  a == b or b == c or c == a
+}
+
 // This is negative for a mesh that's inside out.
 pub fn volume(mesh: Mesh) -> F64 {
   mesh.triangles.sum(triangle => mesh.positions[triangle[0]].dot(facing(mesh, triangle))) / 6.0

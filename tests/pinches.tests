@@ -57,6 +57,17 @@ test "the scale counts toward the profile's size" {
   expect indexes(sweep(path, square(), Options { scales: [1.0, 3.0, 1.0] }), :too_tight) == [1]
 }
 
+test "each segment beside a step is judged by the ring that it's joined to" {
+  short_after = path_of([(0, 0, -9), (0, 0, 0), (0, 0, 0), (2, 0, 0)])
+  (grows, shrinks) =
+    (Options { scales: [1.0, 1.0, 3.0, 3.0] }, Options { scales: [3.0, 3.0, 1.0, 1.0] })
+  expected = [Pinch { index: 1, reason: :too_tight }]
+  expect sweep(short_after, square(), grows).pinches == expected
+  expect sweep(short_after, square(), shrinks).pinches.is_empty()
+  expect sweep(short_after.reversed(), square(), grows).pinches.is_empty()
+  expect sweep(short_after.reversed(), square(), shrinks).pinches == expected
+}
+
 test "an S bend is too tight if a twist puts one corner on the inside of both turns" {
   path = [vec3(0.0, 0.0, -9.0), vec3(0.0, 0.0, 0.0), vec3(1.5, 0.0, 0.0), vec3(1.5, 0.0, 9.0)]
   expect sweep(path, square()).pinches.is_empty()

@@ -1,44 +1,10 @@
 // Checks the rules on random tubes, by measuring the mesh and not by repeating the package's sums.
 import random
-import tubes { Ends, Frame, Options, Profile, Tube, Vec3, sweep }
-import vectors { vec2, vec3 }
+import tubes { Ends, Frame, Options, Pinch, Profile, Tube, Vec3, sweep }
+import vectors { vec3 }
 import ../src/shapes { is_close, unpaired_edges }
-import ./measure { facing, volume }
-
-const tubes_per_seed = 20
-
-data Job { path: List<Vec3>, profile: Profile, options: Options }
-
-fn between(edit rng: random.Rng, low: F64, high: F64) -> F64 { low + rng.float() * (high - low) }
-
-// The profile is a polygon that's been squashed and moved off center, and the path has no repeats.
-fn random_job(edit rng: random.Rng, ends: Ends) -> Job {
-  size = vec2(between(edit rng, 0.05, 1.0), between(edit rng, 0.05, 1.0))
-  offset = vec2(rng.normal(), rng.normal()) * 0.2
-  corners = Profile.circle(1.0, rng.between(3, 8)).corners.map(corner => corner * size + offset)
-  spread = between(edit rng, 0.5, 6.0)
-  path =
-    List.filled_by(rng.between(3, 6), _ => vec3(rng.normal(), rng.normal(), rng.normal()) * spread)
-  Job { path, profile: Profile.polygon(corners), options: Options { ends } }
-}
-
-fn with_scale_and_twist(edit rng: random.Rng, take job: Job) -> Job {
-  scales = job.path.map(_ => between(edit rng, 0.3, 2.0))
-  twists = job.path.map(_ => between(edit rng, -0.7, 0.7))
-  Job { ..job, options: Options { ..job.options, scales, twists } }
-}
-
-fn Job.run(self) -> Tube { sweep(@path, @profile, @options) }
-
-fn Job.segments(self) -> List<(Int, Int)> {
-  count = if @options.ends is :looped { @path.size } else { @path.size - 1 }
-  List.filled_by(count, at => (at, (at + 1) % @path.size))
-}
-
-fn Job.ring(self, tube: Tube, at: Int) -> List<Vec3> {
-  sides = @profile.corners.size
-  copy tube.mesh.positions[at * sides..(at + 1) * sides]
-}
+import ./jobs { Job, Ring, random_job, tubes_per_seed }
+import ./measure { facing, is_collapsed, volume }
 
 fn height_above(frame: Frame, position: Vec3) -> F64 {
   (position - frame.origin).dot(frame.tangent)
@@ -46,25 +12,31 @@ fn height_above(frame: Frame, position: Vec3) -> F64 {
 
 // Whether the rings at the two ends of a segment reach through each other's planes, or an edge
 // between them runs backward.
-fn Job.folds(self, tube: Tube, start: Int, end: Int) -> Bool {
-  (near, far) = (@ring(tube, start), @ring(tube, end))
+fn folds(job: Job, tube: Tube, start: Ring, end: Ring) -> Bool {
+  (near, far) = (job.positions(tube, start), job.positions(tube, end))
   for side in 0..near.size {
-    if height_above(tube.frames[start], far[side]) <= 0.0 { return true }
-    if height_above(tube.frames[end], near[side]) >= 0.0 { return true }
-    if (far[side] - near[side]).dot(@path[end] - @path[start]) <= 0.0 { return true }
+    if height_above(tube.frames[start.index], far[side]) <= 0.0 { return true }
+    if height_above(tube.frames[end.index], near[side]) >= 0.0 { return true }
+    if (far[side] - near[side]).dot(job.direction(start, end)) <= 0.0 { return true }
   }
 
   false
 }
 
+// Returns the path indexes at the two ends of each segment that folds.
+fn list_folds(job: Job, tube: Tube) -> List<(Int, Int)> {
+  folded = job.segments().filter(((start, end)) => folds(job, tube, start, end))
+  folded.map(((start, end)) => (start.index, end.index))
+}
+
 test "every fold is reported, and every tight bend is beside a fold" (seed: u32, ends: Ends) {
   var rng = random.new(seed)
   for _ in 0..tubes_per_seed {
-    var job = with_scale_and_twist(edit rng, random_job(edit rng, ends))
+    var job = random_job(edit rng, ends)
     job.options.miter_limit = 1e6
     tube = job.run()
     tight = tube.pinches.filter(pinch => pinch.reason is :too_tight).map(pinch => pinch.index)
-    folded = job.segments().filter(((start, end)) => job.folds(tube, start, end))
+    folded = list_folds(job, tube)
     expect folded.all(((start, end)) => tight.has(start) or tight.has(end))
     expect tight.all(index => folded.any(((start, end)) => index == start or index == end))
   }
@@ -73,10 +45,12 @@ test "every fold is reported, and every tight bend is beside a fold" (seed: u32,
 test "with the usual miter limit, every fold is still reported" (seed: u32, ends: Ends) {
   var rng = random.new(seed)
   for _ in 0..tubes_per_seed {
-    job = with_scale_and_twist(edit rng, random_job(edit rng, ends))
+    job = random_job(edit rng, ends)
     tube = job.run()
-    for (start, end) in job.segments().filter(((start, end)) => job.folds(tube, start, end)) {
-      expect tube.pinches.any(pinch => pinch.index == start or pinch.index == end)
+    for (start, end) in list_folds(job, tube) {
+      expect tube.pinches.any(pinch => {
+        (pinch.index == start or pinch.index == end) and pinch.reason is :too_tight | :too_sharp
+      })
     }
   }
 }
@@ -87,15 +61,15 @@ test "seen along a segment, a ring has the profile's size unless it's reported" 
 ) {
   var rng = random.new(seed)
   for _ in 0..tubes_per_seed {
-    job = with_scale_and_twist(edit rng, random_job(edit rng, ends))
+    job = random_job(edit rng, ends)
     tube = job.run()
     for (start, end) in job.segments() {
-      direction = (job.path[end] - job.path[start]).normalize_or_zero()
-      for at in [start, end] {
-        if tube.pinches.any(pinch => pinch.index == at and pinch.reason is :too_sharp) { continue }
-        for side, position in job.ring(tube, at) {
-          expected = job.profile.corners[side].length() * job.options.scales[at]
-          expect (position - job.path[at]).cross(direction).length().is_near(expected, 1e-9)
+      direction = job.direction(start, end)
+      for ring in [start, end] {
+        if tube.pinches.has(Pinch { index: ring.index, reason: :too_sharp }) { continue }
+        for side, position in job.positions(tube, ring) {
+          expected = job.profile.corners[side].length() * ring.scale
+          expect (position - job.path[ring.index]).cross(direction).length().is_near(expected, 1e-9)
         }
       }
     }
@@ -106,13 +80,14 @@ test "a tube with no pinches is a solid whose normals face outward" (seed: u32) 
   var rng = random.new(seed)
   ends: Ends = each(:capped, :looped)
   for _ in 0..tubes_per_seed {
-    tube = with_scale_and_twist(edit rng, random_job(edit rng, ends)).run()
+    tube = random_job(edit rng, ends).run()
     mesh = tube.mesh
     expect unpaired_edges(mesh.triangles).is_empty()
     if not tube.pinches.is_empty() { continue }
 
     expect volume(mesh) > 0.0
     for at, triangle in mesh.triangles {
+      if is_collapsed(mesh, triangle) { continue }
       expect mesh.triangle_normals[at].all(
         index => mesh.normals[index].dot(facing(mesh, triangle)) > 0.0
       )
@@ -122,7 +97,7 @@ test "a tube with no pinches is a solid whose normals face outward" (seed: u32) 
 
 test "a tube's shape doesn't depend on its units" (seed: u32, ends: Ends) {
   var rng = random.new(seed)
-  job = with_scale_and_twist(edit rng, random_job(edit rng, ends))
+  job = random_job(edit rng, ends)
   factor = 1.0.ldexp(each(-900, 300))
   profile = Profile.polygon(job.profile.corners.map(corner => corner * factor))
   (plain, scaled) = (job.run(), sweep(job.path.map(point => point * factor), profile, job.options))

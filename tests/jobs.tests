@@ -1,0 +1,92 @@
+// Random input for `sweep`, and a plain model of the rings and segments that it asks for.
+import random
+import tubes { Ends, Options, Profile, Tube, Vec3, sweep }
+import vectors { vec2, vec3 }
+
+pub const tubes_per_seed = 20
+
+// There's a scale and a twist for each point, and repeats are exact.
+pub data Job { path: List<Vec3>, profile: Profile, options: Options }
+
+pub fn Job.run(self) -> Tube { sweep(@path, @profile, @options) }
+
+pub fn between(edit rng: random.Rng, low: F64, high: F64) -> F64 {
+  low + rng.float() * (high - low)
+}
+
+// Half of the jobs are plain. The others can have straight stretches, repeats, steps and tips.
+pub fn random_job(edit rng: random.Rng, ends: Ends) -> Job {
+  odd_share = if rng.chance(0.5) { 0.0 } else { 0.25 }
+  path = random_path(edit rng, ends, odd_share)
+  var scales = List<F64>()
+  for at, point in path {
+    is_plain_repeat = at > 0 and point == path[at - 1] and rng.chance(0.3)
+    scale = if rng.chance(odd_share / 2.0) { 0.0 } else { between(edit rng, 0.3, 2.0) }
+    scales.push(if is_plain_repeat { scales[at - 1] } else { scale })
+  }
+
+  if path.last() == path[0] and rng.chance(0.5) { scales[path.size - 1] = scales[0] }
+  twists = path.map(_ => between(edit rng, -0.7, 0.7))
+  Job { path, profile: random_profile(edit rng), options: Options { ends, scales, twists } }
+}
+
+// This is a polygon that's been squashed and moved off center, sometimes past (0, 0).
+fn random_profile(edit rng: random.Rng) -> Profile {
+  size = vec2(between(edit rng, 0.05, 1.0), between(edit rng, 0.05, 1.0))
+  offset = vec2(rng.normal(), rng.normal()) * 0.2
+  corners = Profile.circle(1.0, rng.between(3, 8)).corners
+  Profile.polygon(corners.map(corner => corner * size + offset))
+}
+
+fn random_path(edit rng: random.Rng, ends: Ends, odd_share: F64) -> List<Vec3> {
+  spread = between(edit rng, 0.5, 6.0)
+  var path = List<Vec3>()
+  for _ in 0..rng.between(3, 6) {
+    point = vec3(rng.normal(), rng.normal(), rng.normal()) * spread
+    if path.last() is some(last) and rng.chance(odd_share) {
+      path.push(last.mix(point, between(edit rng, 0.1, 0.9)))
+    }
+
+    path.push(point)
+    while rng.chance(odd_share) { path.push(point) }
+  }
+
+  while ends is :looped and rng.chance(2.0 * odd_share) { path.push(path[0]) }
+  path
+}
+
+// `number` is the ring's place in the mesh, and `index` is where its point first comes in the path.
+pub data Ring { number: Int, index: Int, scale: F64 }
+
+// There's a new ring wherever the point or the scale changes.
+pub fn Job.rings(self) -> List<Ring> {
+  var rings = List<Ring>()
+  for at, point in @path {
+    index = @path.find(point) else panic("the point is in the path")
+    ring = Ring { number: rings.size, index, scale: @options.scales[at] }
+    if not (rings.last() is some(last) and is_alike(ring, last)) { rings.push(ring) }
+  }
+
+  if @options.ends is :looped and is_alike(rings[rings.size - 1], rings[0]) { _ = rings.pop() }
+  rings
+}
+
+fn is_alike(a: Ring, b: Ring) -> Bool { a.index == b.index and a.scale == b.scale }
+
+// Returns the rings at the two ends of each segment, in the path's order.
+pub fn Job.segments(self) -> List<(Ring, Ring)> {
+  rings = @rings()
+  count = if @options.ends is :looped { rings.size } else { rings.size - 1 }
+  List
+    .filled_by(count, at => (rings[at], rings[(at + 1) % rings.size]))
+    .filter(((near, far)) => near.index != far.index)
+}
+
+pub fn Job.positions(self, tube: Tube, ring: Ring) -> List<Vec3> {
+  sides = @profile.corners.size
+  copy tube.mesh.positions[ring.number * sides..(ring.number + 1) * sides]
+}
+
+pub fn Job.direction(self, near: Ring, far: Ring) -> Vec3 {
+  (@path[far.index] - @path[near.index]).normalize_or_zero()
+}
