@@ -41,7 +41,7 @@ pub fn rotate(vector: Vec3, axis: Vec3, angle: F64) -> Vec3 {
 
 // Returns how far `to` has spun about the path, compared with `from` turned by the least rotation
 // from one tangent to the next.
-fn spin_between(from: Vec3, to: Vec3, tangents: [Vec3]) -> F64 {
+pub fn spin_between(from: Vec3, to: Vec3, tangents: [Vec3]) -> F64 {
   var carried = from
   for at in 1..tangents.size {
     (before, after) = (tangents[at - 1], tangents[at])

@@ -14,7 +14,8 @@ pub fn between(edit rng: random.Rng, low: F64, high: F64) -> F64 {
   low + rng.float() * (high - low)
 }
 
-// Half of the jobs are plain. The others can have straight stretches, repeats, steps and tips.
+// Half of the jobs are plain. The others can have straight stretches, repeats, steps, tips and
+// twists of a turn or more.
 pub fn random_job(edit rng: random.Rng, ends: Ends) -> Job {
   odd_share = if rng.chance(0.5) { 0.0 } else { 0.25 }
   path = random_path(edit rng, ends, odd_share)
@@ -26,7 +27,8 @@ pub fn random_job(edit rng: random.Rng, ends: Ends) -> Job {
   }
 
   if path.last() == path[0] and rng.chance(0.5) { scales[path.size - 1] = scales[0] }
-  twists = path.map(_ => between(edit rng, -0.7, 0.7))
+  twists =
+    path.map(_ => between(edit rng, -0.7, 0.7) * if rng.chance(odd_share) { 9.0 } else { 1.0 })
   Job { path, profile: random_profile(edit rng), options: Options { ends, scales, twists } }
 }
 

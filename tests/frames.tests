@@ -1,0 +1,136 @@
+// Checks twist, loops and `up` on the frames that `sweep` returns.
+import math { pi }
+import random
+import tubes { Ends, Frame, Options, Profile, Tube, Vec3, sweep }
+import vectors { vec3 }
+import ../src/shapes { GridPoint, circle, grid_path, is_close, path_of, point, spin_between }
+import ./jobs { Job, Ring, random_job, tubes_per_seed }
+
+fn square() -> Profile { Profile.rectangle(0.2, 0.2) }
+
+// How far the frame was asked to spin over a segment, and how much further it did, from -π to π.
+pub data Spin { index: Int, length: F64, asked: F64, extra: F64 }
+
+pub fn measure_spins(job: Job, tube: Tube) -> List<Spin> {
+  var spins = List<Spin>()
+  for (near, far) in job.segments() {
+    (from, to) = (tube.frames[near.index], tube.frames[far.index])
+    tangents = [from.tangent, job.direction(near, far), to.tangent]
+    length = (to.origin - from.origin).length()
+    asked = asked_twist(job, near, far, length, spins)
+    extra = within_half_turn(spin_between(from.normal, to.normal, tangents) - asked)
+    spins.push(Spin { index: near.index, length, asked, extra })
+  }
+
+  spins
+}
+
+// These are the rules in NOTES.md.
+fn asked_twist(job: Job, near: Ring, far: Ring, length: F64, earlier: [Spin]) -> F64 {
+  twists = job.options.twists
+  if job.path[near.index..].find(job.path[far.index]) is some(ahead) {
+    return twists[near.index + ahead] - twists[near.index]
+  }
+
+  // The segment closes a loop that doesn't repeat its first point.
+  fastest = earlier.map(spin => spin.asked.abs() / spin.length).max() else 0.0
+  within_half_turn(twists[0] - twists[near.index]).clamp(-fastest * length, fastest * length)
+}
+
+fn within_half_turn(angle: F64) -> F64 { angle.sin().atan2(angle.cos()) }
+
+// The profile's y axis for a tangent, before any twist.
+fn nearest_to(up: Vec3, tangent: Vec3) -> Vec3 {
+  (up - tangent * up.dot(tangent)).normalize() else panic("up isn't along the path")
+}
+
+fn is_orthonormal(frame: Frame) -> Bool {
+  [frame.tangent, frame.normal, frame.binormal].all(axis => axis.length().is_near(1.0, 1e-9))
+    and is_close(frame.normal.cross(frame.binormal), frame.tangent)
+}
+
+test "a frame is at its point, and looks halfway around the bend there" (seed: u32, ends: Ends) {
+  var rng = random.new(seed)
+  for _ in 0..tubes_per_seed {
+    job = random_job(edit rng, ends)
+    (frames, segments) = (job.run().frames, job.segments())
+    for at, point in job.path {
+      index = job.path.find(point) else panic("the point is in the path")
+      var heading = Vec3.zero()
+      for (near, far) in segments {
+        if index == near.index or index == far.index { heading += job.direction(near, far) }
+      }
+
+      expect frames[at] == frames[index] and frames[at].origin == point
+      expect is_orthonormal(frames[at])
+        and is_close(frames[at].tangent, heading.normalize_or_zero())
+    }
+  }
+}
+
+test "outside a loop, a frame spins just as far as it's asked to" (seed: u32) {
+  var rng = random.new(seed)
+  ends: Ends = each(:capped, :open)
+  for _ in 0..tubes_per_seed {
+    job = random_job(edit rng, ends)
+    expect measure_spins(job, job.run()).all(spin => spin.extra.abs() < 1e-9)
+  }
+}
+
+test "around a loop, any further spin is spread by length, and is half a turn at most" (seed: u32) {
+  var rng = random.new(seed)
+  for _ in 0..tubes_per_seed {
+    job = random_job(edit rng, :looped)
+    spins = measure_spins(job, job.run())
+    (leftover, length) = (spins.sum(spin => spin.extra), spins.sum(spin => spin.length))
+    expect leftover.abs() <= pi + 1e-9
+    expect spins.all(spin => spin.extra.is_near(leftover * spin.length / length, 1e-9))
+  }
+}
+
+test "the first frame is level with up about its own tangent, and then twisted" (
+  seed: u32,
+  ends: Ends,
+) {
+  var rng = random.new(seed)
+  for _ in 0..tubes_per_seed {
+    var job = random_job(edit rng, ends)
+    job.options.up = vec3(rng.normal(), rng.normal(), rng.normal())
+    (first, angle) = (job.run().frames[0], job.options.twists[0])
+    untwisted = first.normal * angle.sin() + first.binormal * angle.cos()
+    expect is_close(untwisted, nearest_to(job.options.up, first.tangent))
+  }
+}
+
+test "a level path stays upright through repeats and reversals" (points: [GridPoint], ends: Ends) {
+  path =
+    path_of([(0, 0, 0), (3, 0, 1), (1, 0, 3)]) + grid_path(points.map(((x, _, z)) => (x, 0, z)))
+  frames = sweep(path, square(), Options { ends }).frames
+  expect frames.all(frame => is_close(frame.binormal, point(0, 1, 0)))
+}
+
+test "a loop that climbs into its first point is leveled against the bend there" {
+  path = path_of([(0, 0, 0), (5, 0, 0), (0, -4, -3)])
+  first = sweep(path, square(), Options { ends: :looped }).frames[0]
+  expect is_close(first.tangent, vec3(5.0, 4.0, 3.0).normalize_or_zero())
+  expect is_close(first.normal, vec3(0.6, 0.0, -1.0).normalize_or_zero())
+}
+
+test "after a repeat, each point still gets its own twist, and the repeat's is ignored" {
+  path = path_of([(0, 0, 0), (0, 0, 0), (0, 0, 0), (0, 0, 1), (0, 0, 1), (0, 0, 2)])
+  frames = sweep(path, square(), Options { twists: [0.1, 0.2, 0.3, 0.4, 0.5, 0.6] }).frames
+  for at, angle in [0.1, 0.1, 0.1, 0.4, 0.4, 0.6] {
+    expect is_close(frames[at].normal, vec3(angle.cos(), angle.sin(), 0.0))
+  }
+}
+
+test "the twist of a loop's closing point says how far the last segment turns" {
+  ring = circle(9.0, 4)
+  options = Options { ends: :looped, up: point(0, 0, 1), twists: [0.0, 0.0, 0.0, 0.0, 1.0] }
+  frames = sweep(ring + [ring[0]], square(), options).frames
+
+  // A radian doesn't close the loop, so each of the four segments takes a quarter of it back.
+  for at in 0..4 {
+    expect frames[at].normal.z.is_near((-0.25 * F64(at)).sin(), 1e-9)
+  }
+}
