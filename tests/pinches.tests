@@ -1,7 +1,7 @@
 import math { pi }
 import tubes { Options, Pinch, PinchReason, Profile, Tube, sweep }
 import vectors { vec2, vec3 }
-import ../src/shapes { circle, path_of }
+import ../src/shapes { circle, path_of, point }
 
 fn square() -> Profile { Profile.rectangle(2.0, 2.0) }
 
@@ -38,6 +38,21 @@ test "an index counts the repeats before it, and names the first of its own" {
   tube = sweep(path, square())
   expect tube.pinches.map(pinch => "{pinch}")
     == ["the bend at point 3 is too tight for the profile"]
+}
+
+test "every reason has the path's index, however many repeats come before it" {
+  repeats = each(0, 3)
+  path = List.filled(repeats, point(0, 0, -100)) + path_of([(0, 0, -100), (0, 0, 0), (1, 0, -100)])
+  options = Options {
+    scales: List.filled(repeats + 1, 1.0) + [0.0, 1.0],
+    twists: List.filled(repeats + 2, 0.0) + [2.0],
+  }
+
+  expect sweep(path, square(), options).pinches.map(pinch => "{pinch}") == [
+    "the bend at point {repeats + 1} is past the miter limit",
+    "the twist after point {repeats + 1} is more than a quarter turn",
+    "the tube has no width at point {repeats + 1}",
+  ]
 }
 
 test "only the part of the profile on the inside of the bend counts" {
@@ -94,6 +109,13 @@ test "a twist of more than a quarter turn in one segment is reported, even a who
   twists: List<F64> = [0.0, pi / 2.0, pi / 2.0 + each(1.6, -pi, 2.0 * pi)]
   expect sweep(path, square(), Options { twists }).pinches
     == [Pinch { index: 1, reason: :over_twisted }]
+}
+
+test "a twist of more than a quarter turn is reported in the segment that closes a loop" {
+  ring = circle(9.0, 4)
+  options = Options { ends: :looped, twists: [0.0, 1.0, 2.0, 3.0, 2.0 * pi] }
+  expect sweep(ring + [ring[0]], square(), options).pinches
+    == [Pinch { index: 3, reason: :over_twisted }]
 }
 
 test "a scale of 0 is a pinch anywhere but at an end" {

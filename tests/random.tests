@@ -1,9 +1,11 @@
 // Checks the rules on random tubes, by measuring the mesh and not by repeating the package's sums.
+import math { pi }
 import random
-import tubes { Ends, Frame, Options, Pinch, Profile, Tube, Vec3, sweep }
+import tubes { Ends, Frame, Options, Pinch, PinchReason, Profile, Tube, Vec3, sweep }
 import vectors { vec3 }
 import ../src/shapes { is_close, unpaired_edges }
-import ./jobs { Job, Ring, random_job, tubes_per_seed }
+import ./frames { measure_spins }
+import ./jobs { Job, Ring, between, random_job, tubes_per_seed }
 import ./measure { facing, is_collapsed, volume }
 
 fn height_above(frame: Frame, position: Vec3) -> F64 {
@@ -52,6 +54,40 @@ test "with the usual miter limit, every fold is still reported" (seed: u32, ends
         (pinch.index == start or pinch.index == end) and pinch.reason is :too_tight | :too_sharp
       })
     }
+  }
+}
+
+// Returns the reasons other than a fold that a point should be reported for.
+fn other_reasons(job: Job, tube: Tube, index: Int) -> List<PinchReason> {
+  segments = job.segments().filter(((near, far)) => near.index == index or far.index == index)
+  var reasons = List<PinchReason>()
+  if segments is [(a, b), (c, d)] {
+    turn = job.direction(a, b).dot(job.direction(c, d)).clamp(-1.0, 1.0).acos()
+    if 1.0 / (turn / 2.0).cos() > job.options.miter_limit { reasons.push(:too_sharp) }
+  }
+
+  if measure_spins(job, tube).first_where(spin => spin.index == index) is some(spin) {
+    if (spin.asked + spin.extra).abs() > pi / 2.0 { reasons.push(:over_twisted) }
+  }
+
+  has_zero_scale = job.rings().any(ring => ring.index == index and ring.scale == 0.0)
+  if has_zero_scale and segments.size == 2 { reasons.push(:no_width) }
+  reasons
+}
+
+test "each point has just the reports that it should, in the path's order" (seed: u32, ends: Ends) {
+  var rng = random.new(seed)
+  for _ in 0..tubes_per_seed {
+    var job = random_job(edit rng, ends)
+    job.options.miter_limit = between(edit rng, 1.1, 5.0)
+    tube = job.run()
+    var expected = List<Pinch>()
+    for index in 0..job.path.size {
+      expected += other_reasons(job, tube, index).map(reason => Pinch { index, reason })
+    }
+
+    expect tube.pinches.filter(pinch => pinch.reason is not :too_tight) == expected
+    expect tube.pinches.map(pinch => pinch.index).is_sorted()
   }
 }
 
