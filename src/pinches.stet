@@ -1,11 +1,12 @@
 // Finds where a tube folds into itself or narrows.
 import math { pi }
 import vectors { vec2 }
-import ./geometry { Vec2 }
+import ./geometry { Vec2, rounding_share }
 import ./miter { Miter }
+import ./profile { side_direction }
 import ./rings { Ring }
 import ./spine { Joint }
-import ./triangles { Ends, after, band_count }
+import ./triangles { Ends, after, band_count, before }
 
 // An amount that's under this share of another is put down to rounding.
 const negligible_share = 1e-6
@@ -26,6 +27,8 @@ pub type PinchReason =
   | over_twisted
   // The scale is 0, and this isn't an end of the tube.
   | no_width
+  // A step at this point has faces that lie back to back, so the tube has no thickness there.
+  | folded_step
 
 Pinch is Shown {
   fn text(self) -> Text {
@@ -34,6 +37,7 @@ Pinch is Shown {
       :too_sharp => "the bend at point {@index} is past the miter limit"
       :over_twisted => "the twist after point {@index} is more than a quarter turn"
       :no_width => "the tube has no width at point {@index}"
+      :folded_step => "the step at point {@index} folds back on itself"
     }
   }
 }
@@ -46,6 +50,7 @@ pub fn find_pinches(
   ends: Ends,
 ) -> List<Pinch> {
   is_tight = find_tight_bends(rings, joints, miters, corners, ends)
+  has_folded_step = find_folded_steps(rings, joints.size, corners, ends)
   var has_no_width = List.filled(joints.size, false)
   for ring in rings {
     is_end = ends is not :looped and (ring.joint == 0 or ring.joint == joints.size - 1)
@@ -59,6 +64,7 @@ pub fn find_pinches(
     if miters[at].is_cut_short { pinches.push(Pinch { index, reason: :too_sharp }) }
     if is_over_twisted(joint) { pinches.push(Pinch { index, reason: :over_twisted }) }
     if has_no_width[at] { pinches.push(Pinch { index, reason: :no_width }) }
+    if has_folded_step[at] { pinches.push(Pinch { index, reason: :folded_step }) }
   }
 
   pinches
@@ -110,4 +116,42 @@ fn find_tight_bends(
   }
 
   is_tight
+}
+
+// Returns whether each joint has flat faces that lie back to back. They do where the scale grows
+// and then shrinks within the joint, or the other way around. A cap counts as a step to nothing.
+fn find_folded_steps(rings: [Ring], joint_count: Int, corners: [Vec2], ends: Ends) -> List<Bool> {
+  // Such a profile moves as it grows, so its near side crosses ground that its far side covers too.
+  is_off_path = leaves_out_origin(corners)
+  var is_folded = List.filled(joint_count, false)
+  for at, ring in rings {
+    (previous, next) = (rings[before(at, rings.size)], rings[after(at, rings.size)])
+    from = scale_beside(ring, previous, is_cap: ends is :capped and at == 0)
+    to = scale_beside(ring, next, is_cap: ends is :capped and at == rings.size - 1)
+    turns_back = ring.scale > max(from, to) or ring.scale < min(from, to)
+    if turns_back or (is_off_path and next.joint == ring.joint) { is_folded[ring.joint] = true }
+  }
+
+  is_folded
+}
+
+// Returns the scale across the flat faces on one side of a ring, or its own if there are none.
+fn scale_beside(ring: Ring, neighbor: Ring, is_cap: Bool) -> F64 {
+  if is_cap { 0.0 } else if neighbor.joint == ring.joint { neighbor.scale } else { ring.scale }
+}
+
+fn leaves_out_origin(corners: [Vec2]) -> Bool {
+  tolerance = reach_of(corners) * rounding_share
+  for side, corner in corners {
+    if corner.cross(side_direction(corners, side)) < -tolerance { return true }
+  }
+
+  false
+}
+
+// Returns how far the profile's farthest corner is from the path.
+fn reach_of(corners: [Vec2]) -> F64 {
+  var reach = 0.0
+  for corner in corners { reach = max(reach, corner.x.hypot(corner.y)) }
+  reach
 }

@@ -1,5 +1,5 @@
 // Measurements of a finished tube, which use only what a caller sees.
-import tubes { Mesh, Triangle, Vec3 }
+import tubes { Frame, Mesh, Triangle, Vec3 }
 
 fn corners_of(mesh: Mesh, triangle: Triangle) -> (Vec3, Vec3, Vec3) {
   (mesh.positions[triangle[0]], mesh.positions[triangle[1]], mesh.positions[triangle[2]])
@@ -44,3 +44,27 @@ fn pierces(from: Vec3, to: Vec3, mesh: Mesh, triangle: Triangle) -> Bool {
 }
 
 fn signed_volume(a: Vec3, b: Vec3, c: Vec3, d: Vec3) -> F64 { (b - a).cross(c - a).dot(d - a) }
+
+pub fn height_above(frame: Frame, position: Vec3) -> F64 {
+  (position - frame.origin).dot(frame.tangent)
+}
+
+// Whether two triangles in the frame's plane face opposite ways, and cover some of the same area.
+pub fn lies_back_to_back(mesh: Mesh, frame: Frame) -> Bool {
+  flat = mesh.triangles.filter(triangle => {
+    triangle.all(index => height_above(frame, mesh.positions[index]).abs() < 1e-9)
+  })
+
+  flat.any(a => flat.any(b => {
+    facing(mesh, a).dot(facing(mesh, b)) < 0.0 and reaches(mesh, a, b) and reaches(mesh, b, a)
+  }))
+}
+
+// Whether `other` reaches inside each of the target's edges. If that holds both ways, they overlap.
+fn reaches(mesh: Mesh, other: Triangle, target: Triangle) -> Bool {
+  [0, 1, 2].all(at => {
+    (from, to) = (mesh.positions[target[at]], mesh.positions[target[(at + 1) % 3]])
+    inward = facing(mesh, target).cross(to - from).normalize_or_zero()
+    other.any(index => (mesh.positions[index] - from).dot(inward) > 1e-9)
+  })
+}

@@ -1,16 +1,12 @@
 // Checks the rules on random tubes, by measuring the mesh and not by repeating the package's sums.
 import math { pi }
 import random
-import tubes { Ends, Frame, Options, Pinch, PinchReason, Profile, Tube, Vec3, sweep }
+import tubes { Ends, Options, Pinch, PinchReason, Profile, Tube, Vec3, sweep }
 import vectors { vec3 }
 import ../src/shapes { is_close, unpaired_edges }
 import ./frames { measure_spins }
 import ./jobs { Job, Ring, between, random_job, tubes_per_seed }
-import ./measure { facing, is_collapsed, volume }
-
-fn height_above(frame: Frame, position: Vec3) -> F64 {
-  (position - frame.origin).dot(frame.tangent)
-}
+import ./measure { facing, height_above, is_collapsed, lies_back_to_back, volume }
 
 // Whether the rings at the two ends of a segment reach through each other's planes, or an edge
 // between them runs backward.
@@ -72,6 +68,10 @@ fn other_reasons(job: Job, tube: Tube, index: Int) -> List<PinchReason> {
 
   has_zero_scale = job.rings().any(ring => ring.index == index and ring.scale == 0.0)
   if has_zero_scale and segments.size == 2 { reasons.push(:no_width) }
+  if not segments.is_empty() and lies_back_to_back(tube.mesh, tube.frames[index]) {
+    reasons.push(:folded_step)
+  }
+
   reasons
 }
 
