@@ -20,9 +20,10 @@
 - If a loop doesn't repeat its first point, its last segment twists toward the first angle, but no faster than its fastest other segment.
 - A path needs 2 points apart from repeats, and a loop needs 3.
 - A path that goes straight back turns about the profile's untwisted y axis. If a path starts along `up`, the first frame is some frame at right angles to it.
-- A bend is too tight if a ring reaches its neighbor's plane, or an edge between them doesn't run forward. Just touching counts. So a sharp corner needs its neighboring points to be beyond its miter, even on straight legs.
+- A bend is too tight if a ring reaches its neighbor's plane, or an edge between them doesn't run forward. Just touching counts, to within 1e-6 of the segment's length. So a sharp corner needs its neighboring points to be beyond its miter, even on straight legs.
 - Beside a step, each segment is judged by the ring that it's joined to.
 - Every step of a profile that leaves out (0, 0) is reported, unless it misses (0, 0) by at most 1e-12 of its farthest corner's distance. A step at an open end is a flange with one side, and isn't a fold.
+- A segment's twist includes its share of a loop's leftover, and may pass a quarter turn by 1e-6 of that before it's reported.
 - Where two bends share the blame for a fold, both are reported. A point can have several reasons, and pinches come in the path's order.
 - A profile may go either way around, have points along a side, and leave out (0, 0). A dent of up to 1e-6 radians is accepted.
 - Coordinates, scales, twists and the miter limit are at most 1e100 in size, so that no vertex overflows. Rings × sides is at most about 429 million, so that indexes fit in 32 bits.

@@ -111,6 +111,12 @@ test "a twist of more than a quarter turn in one segment is reported, even a who
     == [Pinch { index: 1, reason: :over_twisted }]
 }
 
+test "a quarter turn may be over by a millionth, and no more" {
+  (excess, count) = each((1.4e-7, 0), (2e-6, 1))
+  options = Options { twists: [0.0, pi / 2.0 * (1.0 + excess)] }
+  expect sweep(path_of([(0, 0, 0), (0, 0, 9)]), square(), options).pinches.size == count
+}
+
 test "a twist of more than a quarter turn is reported in the segment that closes a loop" {
   ring = circle(9.0, 4)
   options = Options { ends: :looped, twists: [0.0, 1.0, 2.0, 3.0, 2.0 * pi] }

@@ -63,7 +63,7 @@ fn other_reasons(job: Job, tube: Tube, index: Int) -> List<PinchReason> {
   }
 
   if measure_spins(job, tube).first_where(spin => spin.index == index) is some(spin) {
-    if (spin.asked + spin.extra).abs() > pi / 2.0 { reasons.push(:over_twisted) }
+    if (spin.asked + spin.extra).abs() > pi / 2.0 * 1.000001 { reasons.push(:over_twisted) }
   }
 
   has_zero_scale = job.rings().any(ring => ring.index == index and ring.scale == 0.0)
