@@ -19,7 +19,7 @@
 - Repeats share the first one's frame, twist and pinch index. The exception is the twist of a point that closes a loop, which says how far the last segment turns.
 - If a loop doesn't repeat its first point, its last segment twists toward the first angle, but no faster than its fastest other segment.
 - A path needs 2 points apart from repeats, and a loop needs 3.
-- A path that goes straight back turns about the profile's untwisted y axis. If a path starts along `up`, the first frame is some frame at right angles to it.
+- A path that goes straight back, to within 1e-6 radians, turns about the profile's untwisted y axis, and is past any miter limit. If a path starts along `up`, the first frame is some frame at right angles to it.
 - A bend is too tight if a ring reaches its neighbor's plane, or an edge between them doesn't run forward. Just touching counts, to within 1e-6 of the segment's length. So a sharp corner needs its neighboring points to be beyond its miter, even on straight legs.
 - Beside a step, each segment is judged by the ring that it's joined to.
 - Every step of a profile that leaves out (0, 0) is reported, unless it misses (0, 0) by at most 1e-12 of its farthest corner's distance. A step at an open end is a flange with one side, and isn't a fold.

@@ -2,7 +2,7 @@
 // inside and the outside of the bend, so that the tube keeps its thickness on both segments.
 import vectors { vec2 }
 import ./geometry { Vec2, Vec3, rounding_share, unit_2d }
-import ./spine { Frame, Joint }
+import ./spine { Frame, Joint, is_reversal }
 
 pub data Miter {
   // The direction of the inside of the bend, in the profile's axes. It's zero if there's no bend.
@@ -10,7 +10,8 @@ pub data Miter {
   stretch: F64,
   // How far the ring reaches along each segment, for each unit of distance toward the inside.
   slope: F64,
-  // Whether the limit has shortened the stretch, which leaves the tube too thin here.
+  // Whether the tube is too thin here, because the limit has shortened the stretch or the path goes
+  // straight back. No stretch is enough for that, since the ring then lies along the path.
   is_cut_short: Bool,
 }
 
@@ -24,7 +25,8 @@ pub fn miter_at(joint: Joint, limit: F64) -> Miter {
     inward: inward else vec2(0.0, 0.0),
     stretch,
     slope: stretch * turn.length() / 2.0,
-    is_cut_short: stretch * half_turn_cos < 1.0 - rounding_share,
+    is_cut_short: stretch * half_turn_cos < 1.0 - rounding_share
+      or is_reversal(joint.incoming, joint.outgoing),
   }
 }
 

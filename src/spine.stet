@@ -85,8 +85,10 @@ fn frame_of(origin: Vec3, tangent: Vec3, normal: Vec3) -> Frame {
 
 // Returns the direction halfway between two others, or none if they're opposite.
 fn bisector(a: Vec3, b: Vec3) -> Vec3? {
-  if (a + b).length() < reversal_tolerance { none } else { (a + b).normalize() }
+  if is_reversal(a, b) { none } else { (a + b).normalize() }
 }
+
+pub fn is_reversal(a: Vec3, b: Vec3) -> Bool { (a + b).length() < reversal_tolerance }
 
 // Returns the normal whose binormal is as near to `up` as it can be.
 fn level_normal(tangent: Vec3, up: Vec3) -> Vec3 {

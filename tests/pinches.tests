@@ -104,6 +104,17 @@ test "the miter limit can be raised, and a limit of 1 allows a straight line" {
   expect sweep(line, square(), Options { miter_limit: 1.0 }).pinches.is_empty()
 }
 
+test "a bend that goes straight back is reported, however high the miter limit is" {
+  path = path_of([(0, 0, -1_000_000_000), (0, 0, 0), (each(0, 500), 0, -1_000_000_000)])
+  expect indexes(sweep(path, square(), Options { miter_limit: 1e8 }), :too_sharp) == [1]
+}
+
+test "a bend just short of that keeps its full miter" {
+  path = path_of([(0, 0, -1_000_000_000), (0, 0, 0), (2000, 0, -1_000_000_000)])
+  tube = sweep(path, square(), Options { miter_limit: 1e8 })
+  expect tube.pinches.is_empty() and tube.mesh.positions[4].x.is_near(1.0, 1e-3)
+}
+
 test "a twist of more than a quarter turn in one segment is reported, even a whole turn" {
   path = path_of([(0, 0, 0), (0, 0, 9), (0, 0, 18)])
   twists: List<F64> = [0.0, pi / 2.0, pi / 2.0 + each(1.6, -pi, 2.0 * pi)]
