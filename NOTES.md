@@ -24,6 +24,7 @@
 - Beside a step, each segment is judged by the ring that it's joined to.
 - Every step of a profile that leaves out (0, 0) is reported, unless it misses (0, 0) by at most 1e-12 of its farthest corner's distance. A step at an open end is a flange with one side, and isn't a fold.
 - A segment's twist includes its share of a loop's leftover, and may pass a quarter turn by 1e-6 of that before it's reported.
+- A tube of one segment with a scale of 0 at both ends is reported as having no width at point 0.
 - Where two bends share the blame for a fold, both are reported. A point can have several reasons, and pinches come in the path's order.
 - A profile may go either way around, have points along a side, and leave out (0, 0). A dent of up to 1e-6 radians is accepted.
 - Coordinates, scales, twists and the miter limit are at most 1e100 in size, so that no vertex overflows. Rings × sides is at most about 429 million, so that indexes fit in 32 bits.

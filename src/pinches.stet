@@ -25,7 +25,7 @@ pub type PinchReason =
   | too_sharp
   // The profile turns by more than a quarter turn between this point and the next.
   | over_twisted
-  // The scale is 0, and this isn't an end of the tube.
+  // The scale is 0, and this isn't an end of the tube, or it's 0 all the way to the other end.
   | no_width
   // A step at this point has faces that lie back to back, so the tube has no thickness there.
   | folded_step
@@ -51,11 +51,7 @@ pub fn find_pinches(
 ) -> List<Pinch> {
   is_tight = find_tight_bends(rings, joints, miters, corners, ends)
   has_folded_step = find_folded_steps(rings, joints.size, corners, ends)
-  var has_no_width = List.filled(joints.size, false)
-  for ring in rings {
-    is_end = ends is not :looped and (ring.joint == 0 or ring.joint == joints.size - 1)
-    if ring.scale == 0.0 and not is_end { has_no_width[ring.joint] = true }
-  }
+  has_no_width = find_zero_widths(rings, joints.size, ends)
 
   var pinches = List<Pinch>()
   for at, joint in joints {
@@ -116,6 +112,21 @@ fn find_tight_bends(
   }
 
   is_tight
+}
+
+// Returns whether each joint has a scale of 0 that isn't just a tip at an end.
+fn find_zero_widths(rings: [Ring], joint_count: Int, ends: Ends) -> List<Bool> {
+  var has_no_width = List.filled(joint_count, false)
+  for at, ring in rings {
+    is_end = ends is not :looped and (ring.joint == 0 or ring.joint == joint_count - 1)
+
+    // A segment that joins the two tips has no joint in its middle to be reported.
+    joins_tips = ring.joint == 0
+      and rings.get(at + 1) == Ring { joint: joint_count - 1, scale: 0.0 }
+    if ring.scale == 0.0 and (joins_tips or not is_end) { has_no_width[ring.joint] = true }
+  }
+
+  has_no_width
 }
 
 // Returns whether each joint has flat faces that lie back to back. They do where the scale grows

@@ -1,5 +1,5 @@
 import math { pi }
-import tubes { Options, Pinch, PinchReason, Profile, Tube, sweep }
+import tubes { Ends, Options, Pinch, PinchReason, Profile, Tube, sweep }
 import vectors { vec2, vec3 }
 import ../src/shapes { circle, path_of, point }
 
@@ -140,4 +140,13 @@ test "a scale of 0 is a pinch anywhere but at an end" {
   scales: List<F64> = [0.0, 1.0, 0.0, 1.0, 0.0]
   expect indexes(sweep(path, square(), Options { scales }), :no_width) == [2]
   expect indexes(sweep(path, square(), Options { scales, ends: :looped }), :no_width) == [0, 2, 4]
+}
+
+test "one segment with a tip at both ends has no width" {
+  path = path_of([(0, 0, 0), (0, 0, 0), (0, 0, 9)])
+  ends: Ends = each(:capped, :open)
+  expect sweep(path, square(), Options { ends, scales: [0.0, 0.0, 0.0] }).pinches
+    == [Pinch { index: 0, reason: :no_width }]
+  scales: List<F64> = each([0.0, 0.0, 1.0], [1.0, 1.0, 0.0], [0.0, 1.0, 0.0])
+  expect sweep(path, square(), Options { ends, scales }).pinches.is_empty()
 }
