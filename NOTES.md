@@ -2,7 +2,7 @@
 
 ## Open questions about the spec
 - **Is an edge a pair of indexes?** Taken as yes. A cap or a square corner needs two normals at one position, so normals have indexes of their own, and no position is doubled for them. At a scale of 0, a ring's positions coincide but stay separate.
-- **Is every self-intersection a pinch?** Taken as no. Only neighboring points are compared, so distant parts of a path can pass through each other unreported. So can the faces of one segment that twists hard beside a sharp bend: about 1 in 3,500 random tubes with no pinches did, all with a twist of over 30° in that segment.
+- **Is every self-intersection a pinch?** Taken as no. Only neighboring points are compared, so distant parts of a path can pass through each other unreported. Faces that cross within one segment are reported, since some of them face inward.
 - **May a loop close on a symmetry of its profile,** such as a half turn of a ribbon? Taken as no, since the frames would jump at the seam. So there are no Möbius strips.
 
 ## Rules that must always hold
@@ -25,6 +25,7 @@
 - Every step of a profile that leaves out (0, 0) is reported, unless it misses (0, 0) by at most 1e-12 of its farthest corner's distance. A step at an open end is a flange with one side, and isn't a fold.
 - A segment's twist includes its share of a loop's leftover, and may pass a quarter turn by 1e-6 of that before it's reported.
 - A tube of one segment with a scale of 0 at both ends is reported as having no width at point 0.
+- Crossing faces aren't reported for a segment that's over-twisted, or has a bend that's too tight or too sharp.
 - Where two bends share the blame for a fold, both are reported. A point can have several reasons, and pinches come in the path's order.
 - A profile may go either way around, have points along a side, and leave out (0, 0). A dent of up to 1e-6 radians is accepted.
 - Coordinates, scales, twists and the miter limit are at most 1e100 in size, so that no vertex overflows. Rings × sides is at most about 429 million, so that indexes fit in 32 bits.

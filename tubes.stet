@@ -74,9 +74,7 @@ pub fn sweep(path: [Vec3], profile: Profile, options: Options = Options {}) -> T
   twists = if options.twists.is_empty() { List.filled(path.size, 0.0) } else { options.twists }
   apply_twist(edit joints, twists, is_loop, runs.closing)
   miters = joints.map(joint => miter_at(joint, options.miter_limit))
-  Tube {
-    mesh: build_mesh(rings, joints, miters, profile, options),
-    frames: runs.run_of.map(run => joints[run].frame),
-    pinches: find_pinches(rings, joints, miters, profile.corners, options.ends),
-  }
+  mesh = build_mesh(rings, joints, miters, profile, options)
+  pinches = find_pinches(mesh, rings, joints, miters, profile.corners, options.ends)
+  Tube { mesh, frames: runs.run_of.map(run => joints[run].frame), pinches }
 }

@@ -1,7 +1,9 @@
 // Finds where a tube folds into itself or narrows.
 import math { pi }
 import vectors { vec2 }
+import ./crossings { faces_cross }
 import ./geometry { Vec2, rounding_share }
+import ./mesh { Mesh }
 import ./miter { Miter }
 import ./profile { side_direction }
 import ./rings { Ring }
@@ -14,6 +16,12 @@ const negligible_share = 1e-6
 // A segment's edges are straight, so a twist narrows its middle: to 71% at a quarter turn, and to
 // nothing at a half turn.
 const max_segment_twist = pi / 2.0
+
+// The search for faces that cross costs as much as the rest of a sweep, so it's only made where a
+// segment's miters could use up this share of it, and that share times its twist is this large.
+// Neither limit is proved. In 70 million random segments, the least that crossed had 0.7 and 0.38.
+const least_crossing_share = 0.5
+const least_crossing_strain = 0.02
 
 // `index` is a position in the caller's path. If that point is repeated, it's the first of them.
 pub data Pinch { index: Int, reason: PinchReason }
@@ -29,6 +37,8 @@ pub type PinchReason =
   | no_width
   // A step at this point has faces that lie back to back, so the tube has no thickness there.
   | folded_step
+  // The twist between this point and the next is too much for the bends there, so faces cross.
+  | faces_cross
 
 Pinch is Shown {
   fn text(self) -> Text {
@@ -38,11 +48,13 @@ Pinch is Shown {
       :over_twisted => "the twist after point {@index} is more than a quarter turn"
       :no_width => "the tube has no width at point {@index}"
       :folded_step => "the step at point {@index} folds back on itself"
+      :faces_cross => "the twist after point {@index} makes the tube's faces cross beside a bend"
     }
   }
 }
 
 pub fn find_pinches(
+  mesh: Mesh,
   rings: [Ring],
   joints: [Joint],
   miters: [Miter],
@@ -52,6 +64,7 @@ pub fn find_pinches(
   is_tight = find_tight_bends(rings, joints, miters, corners, ends)
   has_folded_step = find_folded_steps(rings, joints.size, corners, ends)
   has_no_width = find_zero_widths(rings, joints.size, ends)
+  has_crossing = find_crossings(mesh, rings, joints, miters, corners, ends, is_tight)
 
   var pinches = List<Pinch>()
   for at, joint in joints {
@@ -61,6 +74,7 @@ pub fn find_pinches(
     if is_over_twisted(joint) { pinches.push(Pinch { index, reason: :over_twisted }) }
     if has_no_width[at] { pinches.push(Pinch { index, reason: :no_width }) }
     if has_folded_step[at] { pinches.push(Pinch { index, reason: :folded_step }) }
+    if has_crossing[at] { pinches.push(Pinch { index, reason: :faces_cross }) }
   }
 
   pinches
@@ -112,6 +126,35 @@ fn find_tight_bends(
   }
 
   is_tight
+}
+
+// Returns whether the faces of the segment after each joint cross. It leaves out a segment whose
+// twist or bends are reported already, where that's to be expected.
+fn find_crossings(
+  mesh: Mesh,
+  rings: [Ring],
+  joints: [Joint],
+  miters: [Miter],
+  corners: [Vec2],
+  ends: Ends,
+  is_tight: [Bool],
+) -> List<Bool> {
+  (reach, band_size) = (reach_of(corners), 2 * corners.size)
+  var has_crossing = List.filled(joints.size, false)
+  for band in 0..band_count(rings.size, ends) {
+    (near, far) = (rings[band], rings[after(band, rings.size)])
+    segment = joints[near.joint]
+    slopes = miters[near.joint].slope + miters[far.joint].slope
+    share = reach * max(near.scale, far.scale) * slopes / segment.length
+    may_cross = share > least_crossing_share and share * segment.twist.abs() > least_crossing_strain
+    if near.joint == far.joint or not may_cross or is_over_twisted(segment) { continue }
+    if [near.joint, far.joint].any(at => is_tight[at] or miters[at].is_cut_short) { continue }
+
+    triangles = mesh.triangles[band * band_size..(band + 1) * band_size]
+    has_crossing[near.joint] = faces_cross(mesh.positions, triangles)
+  }
+
+  has_crossing
 }
 
 // Returns whether each joint has a scale of 0 that isn't just a tip at an end.

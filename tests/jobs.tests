@@ -1,6 +1,6 @@
 // Random input for `sweep`, and a plain model of the rings and segments that it asks for.
 import random
-import tubes { Ends, Options, Profile, Tube, Vec3, sweep }
+import tubes { Ends, Options, Profile, Triangle, Tube, Vec3, sweep }
 import vectors { vec2, vec3 }
 
 pub const tubes_per_seed = 20
@@ -87,6 +87,14 @@ pub fn Job.segments(self) -> List<(Ring, Ring)> {
 pub fn Job.positions(self, tube: Tube, ring: Ring) -> List<Vec3> {
   sides = @profile.corners.size
   copy tube.mesh.positions[ring.number * sides..(ring.number + 1) * sides]
+}
+
+// Returns the triangles that join two rings.
+pub fn Job.band(self, tube: Tube, near: Ring, far: Ring) -> List<Triangle> {
+  sides = @profile.corners.size
+  tube.mesh.triangles.filter(triangle => {
+    [near, far].all(ring => triangle.any(index => Int(index) / sides == ring.number))
+  })
 }
 
 pub fn Job.direction(self, near: Ring, far: Ring) -> Vec3 {

@@ -1,4 +1,6 @@
 // Measurements of a finished tube, which use only what a caller sees.
+import arrays
+import math { pi }
 import tubes { Frame, Mesh, Triangle, Vec3 }
 
 fn corners_of(mesh: Mesh, triangle: Triangle) -> (Vec3, Vec3, Vec3) {
@@ -67,4 +69,22 @@ fn reaches(mesh: Mesh, other: Triangle, target: Triangle) -> Bool {
     inward = facing(mesh, target).cross(to - from).normalize_or_zero()
     other.any(index => (mesh.positions[index] - from).dot(inward) > 1e-9)
   })
+}
+
+// Whether the solid that `surface` encloses is just behind the triangle's middle, and not in front.
+pub fn faces_outward(mesh: Mesh, surface: [Triangle], triangle: Triangle) -> Bool {
+  (a, b, c) = corners_of(mesh, triangle)
+  (middle, nudge) = ((a + b + c) / 3.0, facing(mesh, triangle).normalize_or_zero() * 1e-10)
+  winding_number(mesh, surface, middle + nudge) == 0.0
+    and winding_number(mesh, surface, middle - nudge) == 1.0
+}
+
+// How many times a closed surface wraps around a point, from the solid angles of its triangles.
+fn winding_number(mesh: Mesh, surface: [Triangle], point: Vec3) -> F64 {
+  angle = surface.sum(triangle => {
+    [a, b, c] = arrays.map(triangle, at => (mesh.positions[at] - point).normalize_or_zero())
+    2.0 * a.dot(b.cross(c)).atan2(1.0 + a.dot(b) + b.dot(c) + c.dot(a))
+  })
+
+  (angle / (4.0 * pi)).round()
 }

@@ -53,7 +53,7 @@ test "with the usual miter limit, every fold is still reported" (seed: u32, ends
   }
 }
 
-// Returns the reasons other than a fold that a point should be reported for.
+// Returns the reasons other than a fold or a crossing that a point should be reported for.
 fn other_reasons(job: Job, tube: Tube, index: Int) -> List<PinchReason> {
   segments = job.segments().filter(((near, far)) => near.index == index or far.index == index)
   var reasons = List<PinchReason>()
@@ -86,7 +86,7 @@ test "each point has just the reports that it should, in the path's order" (seed
       expected += other_reasons(job, tube, index).map(reason => Pinch { index, reason })
     }
 
-    expect tube.pinches.filter(pinch => pinch.reason is not :too_tight) == expected
+    expect tube.pinches.filter(pinch => pinch.reason is not :too_tight | :faces_cross) == expected
     expect tube.pinches.map(pinch => pinch.index).is_sorted()
   }
 }

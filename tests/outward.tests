@@ -1,0 +1,99 @@
+// Checks that each face has the tube behind it and open air in front, unless something is reported.
+import random
+import tubes { Ends, Options, Pinch, Profile, Triangle, Tube, sweep }
+import vectors { vec2, vec3 }
+import ../src/shapes { path_of }
+import ./jobs { Job, Ring, between, random_job, tubes_per_seed }
+import ./measure { crosses_itself, faces_outward, is_collapsed }
+
+// Closes both ends of a band, since the rest of the tube is free to pass through it.
+fn closed(band: [Triangle], near: Ring, far: Ring, sides: Int) -> List<Triangle> {
+  var surface = copy band
+  (start, end) = (u32(near.number * sides), u32(far.number * sides))
+  for side in 1..u32(sides - 1) {
+    surface.extend([[start, start + side + 1, start + side], [end, end + side, end + side + 1]])
+  }
+
+  surface
+}
+
+fn is_twist_or_bend_reported(tube: Tube, near: Ring, far: Ring) -> Bool {
+  tube.pinches.any(pinch => match pinch.reason {
+    :too_tight | :too_sharp => pinch.index == near.index or pinch.index == far.index
+    :over_twisted => pinch.index == near.index
+    :no_width | :folded_step | :faces_cross => false
+  })
+}
+
+// Returns how many segments have faces that cross.
+fn check_segments(job: Job) -> Int {
+  tube = job.run()
+  var crossings = List<Pinch>()
+  for (near, far) in job.segments() {
+    if is_twist_or_bend_reported(tube, near, far) { continue }
+    band = job.band(tube, near, far)
+    if crosses_itself(tube.mesh, band) {
+      crossings.push(Pinch { index: near.index, reason: :faces_cross })
+      continue
+    }
+
+    surface = closed(band, near, far, job.profile.corners.size)
+    expect band.all(
+      face => is_collapsed(tube.mesh, face) or faces_outward(tube.mesh, surface, face)
+    )
+  }
+
+  expect tube.pinches.filter(pinch => pinch.reason is :faces_cross) == crossings
+  crossings.size
+}
+
+test "a segment faces outward, or else is reported" (seed: u32, ends: Ends) {
+  var rng = random.new(seed)
+  for _ in 0..tubes_per_seed { _ = check_segments(random_job(edit rng, ends)) }
+}
+
+// Faces cross in only about 1 in 5,000 of those tubes. They do so more often in a ribbon that
+// twists hard, and is as large as its bends allow.
+fn strained_job(edit rng: random.Rng) -> Job {
+  var job = random_job(edit rng, :capped)
+  job.options.twists = job.path.map(_ => between(edit rng, -0.9, 0.9))
+  job.profile = Profile.polygon(job.profile.corners.map(corner => corner * vec2(20.0, 4.0)))
+  while job.run().pinches.any(pinch => pinch.reason is :too_tight) {
+    job.options.scales = job.options.scales.map(scale => scale * 0.8)
+  }
+
+  job
+}
+
+test "crossings are reported in tubes that invite them" {
+  var rng = random.new(1), count = 0
+  for _ in 0..4000 { count += check_segments(strained_job(edit rng)) }
+  expect count >= 20
+}
+
+test "a ribbon that twists out of a bend is reported by its path index, at any size" {
+  size = 1.0.ldexp(each(-900, 0, 300))
+  path = path_of([(3, 9, -9), (3, 9, -9), (0, 0, 0), (0, 0, 2)]).map(point => point * size)
+  outline = [vec2(0.0, 0.0), vec2(4.0, 0.0), vec2(4.0, 0.1), vec2(0.0, 0.1)]
+  ribbon = Profile.polygon(outline.map(corner => corner * size))
+  expect sweep(path, ribbon, Options { twists: [0.0, 0.0, 0.0, 0.5] }).pinches.is_empty()
+
+  tube = sweep(path, ribbon, Options { twists: [0.0, 0.0, 0.0, 1.5] })
+  expect tube.pinches == [Pinch { index: 2, reason: :faces_cross }]
+  expect "{tube.pinches[0]}" == "the twist after point 2 makes the tube's faces cross beside a bend"
+}
+
+test "on a straight path, the steps and caps face outward too" (seed: u32) {
+  var rng = random.new(seed)
+  for _ in 0..tubes_per_seed {
+    var job = random_job(edit rng, :capped)
+    job.path = job.path.map(point => vec3(0.3, -0.4, 0.5) * F64(job.path.find(point) else 0))
+    tube = job.run()
+    if not tube.pinches.is_empty() { continue }
+
+    mesh = tube.mesh
+    expect mesh.triangles.all(face => {
+      is_collapsed(mesh, face) or faces_outward(mesh, mesh.triangles, face)
+    })
+  }
+}
