@@ -55,6 +55,11 @@ pub fn sweep(path: [Vec3], profile: Profile, options: Options = Options {}) -> T
   }
 
   claim if succeeds {
+    result.mesh.triangle_normals.size == result.mesh.triangles.size
+      and indexes_below(result.mesh.triangle_normals, result.mesh.normals.size)
+  }
+
+  claim if succeeds {
     result.frames.size == path.size and every at in 1..path.size {
       if path[at] == path[at - 1] { identical(result.frames[at], result.frames[at - 1]) }
     }

@@ -1,5 +1,5 @@
 // The terms that the claims about a mesh's edges are written in. None of this is ever run.
-import ./triangles { Diagonal, Triangle }
+import ./triangles { Diagonal, Ends, Triangle }
 
 // Whether going around the triangle leads straight from vertex `a` to vertex `b`.
 pub spec fn runs_from(triangle: Triangle, a: Int, b: Int) -> Bool {
@@ -35,6 +35,11 @@ pub proof fn every_edge_has_two_triangles(triangles: [Triangle], a: Int, b: Int)
 
   prove triangles.count(triangle => runs_from(triangle, a, b) or runs_from(triangle, b, a))
     == times_run(triangles, a, b) + times_run(triangles, b, a)
+}
+
+// A band has two triangles for each side, and so do the two caps together.
+pub spec fn triangle_count(rings: Int, sides: Int, ends: Ends) -> Int {
+  2 * sides * if ends is :open { rings - 1 } else { rings }
 }
 
 pub spec fn indexes_below(triangles: [Triangle], limit: Int) -> Bool {

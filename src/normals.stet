@@ -2,6 +2,7 @@
 //
 // They form a grid. Each ring has one row of them, or two if it's a crease, and each of the
 // profile's corners has one column, or two if it's a crease.
+import ./edges { indexes_below, triangle_count }
 import ./geometry { Vec2, Vec3, rescaled, unit, unit_2d }
 import ./mesh { Mesh }
 import ./miter { square_axes }
@@ -12,6 +13,11 @@ import ./triangles { Diagonal, Ends, Triangle, after, band_count, before, split_
 // What a corner or a ring gives to the quads that end at it, and to those that start from it. The
 // two are the same where it's smooth.
 data Split { ending: Int, starting: Int }
+
+// Whether both of each split's numbers are at most `limit`.
+spec fn splits_up_to(splits: [Split], limit: Int) -> Bool {
+  every split in splits { split.ending <= limit and split.starting <= limit }
+}
 
 // `around` is the direction of the profile's outline at the corner.
 data Column { corner: Int, around: Vec2 }
@@ -24,6 +30,13 @@ pub type Normals {
   rings: List<Split>,
 }
 
+// Whether there's a row for each ring and a column for each corner, and each pair has a normal.
+pub spec fn Normals.fits(self, rings: Int, sides: Int) -> Bool {
+  @rings.size == rings and @corners.size == sides and every corner in @corners {
+    splits_up_to(@rings, @directions.size - 1 - max(corner.ending, corner.starting))
+  }
+}
+
 // The caps' normals come after the rows.
 pub fn find_normals(
   positions: [Vec3],
@@ -32,6 +45,8 @@ pub fn find_normals(
   ends: Ends,
   crease_angle: F64,
 ) -> Normals {
+  claim result.fits(sections.size, profile.corners.size)
+
   smooth_cos = crease_angle.cos()
   (columns, corners) = list_columns(profile, smooth_cos)
   (sides, last) = (profile.corners.size, sections.size - 1)
@@ -42,6 +57,8 @@ pub fn find_normals(
   first_band = if is_loop { last } else { 0 }
   var incoming = lengthwise(positions, sides, first_band, after(first_band, sections.size))
   for ring, section in sections {
+    invariant rings.size == ring and splits_up_to(rings, directions.size - columns.size)
+
     is_end = ring == last and not is_loop
     outgoing = if is_end {
       incoming
@@ -70,12 +87,22 @@ pub fn find_normals(
 
 // Returns the normals' indexes for each triangle, in the order of `join_rings`.
 pub fn Normals.for_triangles(self, diagonals: [Diagonal], ends: Ends) -> List<Triangle> {
+  proved require @fits(@rings.size, @corners.size) and @rings.size >= 1
+
+  claim result.size == triangle_count(@rings.size, @corners.size, ends)
+  claim indexes_below(result, @directions.size)
+
   sides = @corners.size
   var triangles = List<Triangle>()
   triangles.reserve(2 * sides * @rings.size)
   for band in 0..band_count(@rings.size, ends) {
+    invariant triangles.size == 2 * band * sides and indexes_below(triangles, @directions.size)
+
     (near, far) = (@rings[band].starting, @rings[after(band, @rings.size)].ending)
     for side in 0..sides {
+      invariant triangles.size == 2 * (band * sides + side)
+      invariant indexes_below(triangles, @directions.size)
+
       (start, end) = (@corners[side].starting, @corners[after(side, sides)].ending)
       diagonal = diagonals[band * sides + side]
       triangles.extend(split_quad(near + start, near + end, far + end, far + start, diagonal))
@@ -94,6 +121,11 @@ pub fn Normals.for_triangles(self, diagonals: [Diagonal], ends: Ends) -> List<Tr
 // Where a quad is badly warped, a shared normal can end up behind one of its triangles, and would
 // light it from inside. Such a corner gets the triangle's own normal.
 pub fn replace_backward_normals(edit mesh: Mesh) {
+  claim mesh.triangle_normals.size == old mesh.triangle_normals.size
+  claim if indexes_below(old mesh.triangle_normals, old mesh.normals.size) {
+    indexes_below(mesh.triangle_normals, mesh.normals.size)
+  }
+
   for at, [a, b, c] in mesh.triangles {
     start = mesh.positions[a]
     facing = rescaled(mesh.positions[b] - start).cross(rescaled(mesh.positions[c] - start))
@@ -107,6 +139,8 @@ pub fn replace_backward_normals(edit mesh: Mesh) {
 }
 
 fn list_columns(profile: Profile, smooth_cos: F64) -> (List<Column>, List<Split>) {
+  claim result.1.size == profile.corners.size and splits_up_to(result.1, result.0.size - 1)
+
   sides = profile.corners.size
   var columns = List<Column>(), splits = List<Split>()
   for corner in 0..sides {
@@ -148,6 +182,8 @@ fn add_row(
   section: Section,
   along: fn(Int) -> Vec3,
 ) {
+  claim directions.size == old directions.size + columns.size
+
   for column in columns {
     across = section.axes.apply(column.around).cross(along(column.corner))
 

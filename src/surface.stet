@@ -26,6 +26,8 @@ pub fn build_mesh(
   }
 
   claim indexes_below(result.triangles, result.positions.size)
+  claim result.triangle_normals.size == result.triangles.size
+  claim indexes_below(result.triangle_normals, result.normals.size)
 
   ends = options.ends
   sections = rings.map(ring => section_of(ring, joints, miters))

@@ -3,7 +3,9 @@
 //
 // Vertices are numbered ring by ring, followed by the centers of the two caps. A band is the strip
 // of quads between one ring and the next.
-import ./edges { band_runs, cap_runs, indexes_below, is_sleeve, is_watertight, times_run }
+import ./edges {
+  band_runs, cap_runs, indexes_below, is_sleeve, is_watertight, times_run, triangle_count,
+}
 
 pub type Ends = capped | looped | open
 
@@ -28,7 +30,8 @@ pub fn band_count(rings: Int, ends: Ends) -> Int {
 pub fn join_rings(rings: Int, sides: Int, ends: Ends, diagonals: [Diagonal]) -> List<Triangle> {
   require sides >= 3, rings >= fewest_rings(ends), diagonals.size == band_count(rings, ends) * sides
 
-  claim if ends is not :open { is_watertight(result) and result.size == 2 * rings * sides }
+  claim if ends is not :open { is_watertight(result) }
+  claim result.size == triangle_count(rings, sides, ends)
   claim indexes_below(result, rings * sides + if ends is :capped { 2 } else { 0 })
 
   var triangles = List<Triangle>()
