@@ -9,7 +9,7 @@ import ./src/miter { miter_at }
 import ./src/options as sweep_options { check_input }
 import ./src/pinches { find_pinches }
 import ./src/profile as profiles
-import ./src/repeats { find_runs }
+import ./src/repeats { find_runs, starts_run }
 import ./src/rings { list_rings }
 import ./src/spine { trace_joints }
 import ./src/surface { build_mesh, max_ring_vertices }
@@ -62,6 +62,16 @@ pub fn sweep(path: [Vec3], profile: Profile, options: Options = Options {}) -> T
   claim if succeeds {
     result.frames.size == path.size and every at in 1..path.size {
       if path[at] == path[at - 1] { identical(result.frames[at], result.frames[at - 1]) }
+    }
+  }
+
+  // A pinch names a point of the caller's path that's the first of its repeats, and so where a
+  // frame is. They come in the path's order.
+  claim if succeeds {
+    every at, pinch in result.pinches {
+      starts_run(path, pinch.index)
+        and identical(result.frames[pinch.index].origin, path[pinch.index])
+        and (at == 0 or result.pinches[at - 1].index <= pinch.index)
     }
   }
 

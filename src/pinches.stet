@@ -61,6 +61,14 @@ pub fn find_pinches(
   corners: [Vec2],
   ends: Ends,
 ) -> List<Pinch> {
+  claim every pinch in result {
+    any joint in joints { joint.index == pinch.index }
+  }
+
+  claim if every at in 1..joints.size { joints[at - 1].index < joints[at].index } {
+    every at in 1..result.size { result[at - 1].index <= result[at].index }
+  }
+
   is_tight = find_tight_bends(rings, joints, miters, corners, ends)
   has_folded_step = find_folded_steps(rings, joints.size, corners, ends)
   has_no_width = find_zero_widths(rings, joints.size, ends)

@@ -12,11 +12,22 @@ pub data Runs {
   closing: Int?,
 }
 
+// Whether there's a point at `index`, which isn't an exact repeat of the one before it.
+pub spec fn starts_run(points: [Vec3], index: Int) -> Bool {
+  0 <= index < points.size and (index == 0 or points[index] != points[index - 1])
+}
+
 // Neighboring runs start at different places, and so do the last and the first of a closed list.
 pub fn find_runs(points: [Vec3], is_closed: Bool) -> Runs {
   claim result.run_of.size == points.size
   claim every at in 1..points.size {
     if points[at] == points[at - 1] { result.run_of[at] == result.run_of[at - 1] }
+  }
+
+  claim every run, start in result.starts {
+    starts_run(points, start)
+      and result.run_of[start] == run
+      and (run == 0 or result.starts[run - 1] < start)
   }
 
   var largest = 0.0
@@ -31,6 +42,13 @@ pub fn find_runs(points: [Vec3], is_closed: Bool) -> Runs {
       if points[at] == points[at - 1] { run_of[at] == run_of[at - 1] }
     }
 
+    invariant every run, start in starts {
+      starts_run(points, start)
+        and start < index
+        and run_of[start] == run
+        and (run == 0 or starts[run - 1] < start)
+    }
+
     // Comparing with the run's first point keeps many tiny steps from adding up unnoticed. An exact
     // repeat has a test of its own, so that the claim doesn't rest on float arithmetic.
     is_same_run = starts.last() is some(start)
@@ -43,6 +61,10 @@ pub fn find_runs(points: [Vec3], is_closed: Bool) -> Runs {
   while is_closed
       and starts.size > 1
       and is_repeat(points[starts[starts.size - 1]], points[0], tolerance) {
+    invariant every run, start in starts {
+      starts_run(points, start) and run_of[start] == run and (run == 0 or starts[run - 1] < start)
+    }
+
     closing = starts.pop()
   }
 

@@ -51,6 +51,10 @@ pub fn loop_mismatch(last: Joint, first: Joint) -> F64 {
 pub fn trace_joints(path: [Vec3], runs: Runs, is_loop: Bool, up: Vec3) -> List<Joint> {
   require runs.starts.size >= 2
 
+  claim result.size == runs.starts.size and every at, joint in result {
+    joint.index == runs.starts[at] and identical(joint.frame.origin, path[joint.index])
+  }
+
   points = runs.starts.map(index => path[index])
   segment_count = if is_loop { points.size } else { points.size - 1 }
   directions = List.filled_by(segment_count, at => {

@@ -7,6 +7,11 @@ import ./spine { Joint, loop_mismatch, spun }
 pub fn apply_twist(edit joints: [Joint], twists: [F64], is_loop: Bool, closing: Int?) {
   require joints.size >= 2
 
+  claim every at, joint in joints {
+    joint.index == (old joints)[at].index
+      and identical(joint.frame.origin, (old joints)[at].frame.origin)
+  }
+
   last = joints.size - 1
   for at in 0..last {
     joints[at].twist = twists[joints[at + 1].index] - twists[joints[at].index]
