@@ -4,6 +4,7 @@ pub module
 
 import ./src/edges { indexes_below, is_watertight }
 import ./src/geometry
+import ./src/input_rules { is_true_of, is_valid }
 import ./src/mesh as meshes
 import ./src/miter { miter_at }
 import ./src/options as sweep_options { check_input }
@@ -46,6 +47,11 @@ pub data Tube {
 // Sweeps the profile along the path.
 pub fn sweep(path: [Vec3], profile: Profile, options: Options = Options {}) -> Tube
     fails SweepError {
+  // Bad input is always refused, and a failure says something true of the input. So input that
+  // nothing is wrong with is never refused.
+  claim if succeeds { is_valid(path, options) }
+  claim if fails error { is_true_of(error, path, profile, options) }
+
   claim if succeeds and options.ends is not :open {
     is_watertight(result.mesh.triangles) and result.mesh.triangles.size > 0
   }
