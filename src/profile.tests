@@ -31,6 +31,11 @@ test "a dent is named by its index in the outline" {
   expect polygon_of(dart.reversed()) fails :not_convex(1)
 }
 
+test "a dent of up to a millionth of a radian is accepted" {
+  expect polygon_of([(0.0, 0.0), (1.0, 4e-7), (2.0, 0.0), (1.0, 1.0)]).corners.size == 4
+  expect polygon_of([(0.0, 0.0), (1.0, 6e-7), (2.0, 0.0), (1.0, 1.0)]) fails :not_convex(1)
+}
+
 test "an outline with no inside is refused" {
   expect polygon_of([]) fails :too_few_corners
   expect polygon_of([(0.0, 0.0), (1.0, 0.0), (0.0, 0.0)]) fails :too_few_corners

@@ -116,6 +116,21 @@ test "a loop that climbs into its first point is leveled against the bend there"
   expect is_close(first.normal, vec3(0.6, 0.0, -1.0).normalize_or_zero())
 }
 
+test "a loop that goes straight back at its first point stays upright" {
+  path = path_of([(0, 0, 0), (3, 0, 0), (5, 0, 2), (7, 0, 0)])
+  frames = sweep(path, square(), Options { ends: :looped }).frames
+  expect frames.all(frame => is_orthonormal(frame) and is_close(frame.binormal, point(0, 1, 0)))
+}
+
+test "up still counts when it's very nearly along the path" {
+  lean = each(point(1, 0, 0), point(0, -1, 0))
+  options = Options { up: point(0, 0, 1) + lean * 1e-8 }
+  expect is_close(
+    sweep(path_of([(0, 0, 0), (0, 0, 1)]), square(), options).frames[0].binormal,
+    lean,
+  )
+}
+
 test "after a repeat, each point still gets its own twist, and the repeat's is ignored" {
   path = path_of([(0, 0, 0), (0, 0, 0), (0, 0, 0), (0, 0, 1), (0, 0, 1), (0, 0, 2)])
   frames = sweep(path, square(), Options { twists: [0.1, 0.2, 0.3, 0.4, 0.5, 0.6] }).frames

@@ -53,11 +53,12 @@ test "a segment faces outward, or else is reported" (seed: u32, ends: Ends) {
 }
 
 // Faces cross in only about 1 in 5,000 of those tubes. They do so more often in a ribbon that
-// twists hard, and is as large as its bends allow.
+// twists hard, tapers steeply, and is as large as its bends allow.
 fn strained_job(edit rng: random.Rng) -> Job {
   var job = random_job(edit rng, :capped)
   job.options.twists = job.path.map(_ => between(edit rng, -0.9, 0.9))
-  job.profile = Profile.polygon(job.profile.corners.map(corner => corner * vec2(20.0, 4.0)))
+  job.options.scales = job.options.scales.map(scale => scale * scale * 2000.0)
+  job.profile = Profile.polygon(job.profile.corners.map(corner => corner * vec2(0.01, 0.002)))
   while job.run().pinches.any(pinch => pinch.reason is :too_tight) {
     job.options.scales = job.options.scales.map(scale => scale * 0.8)
   }

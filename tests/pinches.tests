@@ -90,6 +90,12 @@ test "an S bend is too tight if a twist puts one corner on the inside of both tu
   expect indexes(twisted, :too_tight) == [1, 2]
 }
 
+test "a tight bend is reported beside any amount of twist" {
+  path = path_of([(0, 0, -9), (0, 0, 0), (1, 0, 0)])
+  options = Options { twists: [0.0, 0.0, each(1e10, 1e100)] }
+  expect indexes(sweep(path, Profile.circle(2.0), options), :too_tight) == [1]
+}
+
 test "a bend past the miter limit is reported, and its miter is cut short" {
   path = path_of([(0, 0, -100), (0, 0, 0), (each(0, 10), 0, -100)])
   tube = sweep(path, square())

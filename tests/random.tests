@@ -131,6 +131,46 @@ test "a tube with no pinches is a solid whose normals face outward" (seed: u32) 
   }
 }
 
+test "a normal is only used at the position that it was worked out for" (seed: u32) {
+  var rng = random.new(seed)
+  ends: Ends = each(:open, :looped)  // A cap has one normal for all of its corners.
+  for _ in 0..tubes_per_seed {
+    mesh = random_job(edit rng, ends).run().mesh
+    var position_of = Map<u32, u32>()
+    for at, triangle in mesh.triangles {
+      for corner, position in triangle {
+        expect position_of.get_or_insert(mesh.triangle_normals[at][corner], position) == position
+      }
+    }
+  }
+}
+
+test "a repeat that's off by rounding gives the same tube as an exact one" (seed: u32, ends: Ends) {
+  var rng = random.new(seed)
+  for _ in 0..tubes_per_seed {
+    exact = random_job(edit rng, ends)
+    var rounded = copy exact
+    for at, point in exact.path {
+      if exact.path[..at].has(point) { rounded.path[at] = point * (1.0 + 1e-14) }
+    }
+
+    expect rounded.run() == exact.run()
+  }
+}
+
+// The tests above would say little if the tubes stopped having these.
+test "the random tubes include each common pinch, and steps and tips with none" {
+  var rng = random.new(1)
+  jobs = List.filled_by(500, _ => random_job(edit rng, :capped))
+  reasons = jobs.flat_map(job => job.run().pinches.map(pinch => pinch.reason))
+  expect PinchReason.all.all(reason => reason is :faces_cross or reasons.has(reason))
+
+  sound = jobs.filter(job => job.run().pinches.is_empty())
+  expect sound.size >= 100
+  expect sound.any(job => job.rings().size > job.segments().size + 1)
+  expect sound.any(job => job.options.scales.has(0.0))
+}
+
 test "a tube's shape doesn't depend on its units" (seed: u32, ends: Ends) {
   var rng = random.new(seed)
   job = random_job(edit rng, ends)

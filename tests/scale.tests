@@ -25,6 +25,13 @@ test "a loop's closing point makes a step only if its scale differs by more than
   expect sweep(ring + [ring[0]], square(), options).mesh.positions.size == 4 * ring_count
 }
 
+test "scales are compared by the largest of them, even if there's a tip" {
+  path = path_of([(0, 0, 0), (0, 0, 5), (0, 0, 5), (0, 0, 6)])
+  (scale, ring_count) = each((1.0 + 1e-13, 3), (1.0 + 1e-11, 4))
+  options = Options { ends: :open, scales: [0.0, 1.0, scale, 1.0] }
+  expect sweep(path, square(), options).mesh.positions.size == 4 * ring_count
+}
+
 test "steps and tips leave no holes" (points: [(GridPoint, u8)]) {
   path = path_of([(0, 0, 0), (3, 2, 1), (3, 3, 0)]) + grid_path(points.map(item => item.0))
   scales = List.filled(3, 1.0) + points.map(item => F64(item.1 % 3))

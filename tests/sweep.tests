@@ -62,6 +62,11 @@ test "a loop that repeats its first point, give or take rounding, is the same lo
   expect closed.frames[12] == closed.frames[0]
 }
 
+test "a loop that's too small to have any rounding still closes" {
+  path = path_of([(0, 0, 0), (1, 0, 0), (0, 1, 0), (0, 0, 0)]).map(corner => corner * 5e-324)
+  expect sweep(path, square(), Options { ends: :looped }).mesh.positions.size == 3 * 4
+}
+
 test "repeating a point changes nothing, and repeats its frame" (at: u8, ends: Ends) {
   path = trefoil(20)
   index = Int(at) % 20
@@ -100,5 +105,6 @@ test "bad options are refused" {
 }
 
 test "a mesh that 32 bits can't index is refused before it's built" {
-  expect sweep(circle(1.0, 70_000), Profile.circle(1.0, 70_000)) fails :too_large
+  count = each(20_725, 70_000)  // The first is just over the limit.
+  expect sweep(circle(1.0, count), Profile.circle(1.0, count)) fails :too_large
 }
