@@ -39,17 +39,18 @@ pub fn rotate(vector: Vec3, axis: Vec3, angle: F64) -> Vec3 {
   along + (vector - along) * angle.cos() + axis.cross(vector) * angle.sin()
 }
 
+// Turns a vector by the least rotation from one direction to another.
+pub fn turn_with(vector: Vec3, before: Vec3, after: Vec3) -> Vec3 {
+  across = before.cross(after)
+  axis = across.normalize() else return vector
+  rotate(vector, axis, across.length().atan2(before.dot(after)))
+}
+
 // Returns how far `to` has spun about the path, compared with `from` turned by the least rotation
 // from one tangent to the next.
 pub fn spin_between(from: Vec3, to: Vec3, tangents: [Vec3]) -> F64 {
   var carried = from
-  for at in 1..tangents.size {
-    (before, after) = (tangents[at - 1], tangents[at])
-    across = before.cross(after)
-    axis = across.normalize() else continue
-    carried = rotate(carried, axis, across.length().atan2(before.dot(after)))
-  }
-
+  for at in 1..tangents.size { carried = turn_with(carried, tangents[at - 1], tangents[at]) }
   carried.cross(to).dot(tangents[tangents.size - 1]).atan2(carried.dot(to))
 }
 

@@ -3,7 +3,7 @@ import math { pi }
 import random
 import tubes { Ends, Options, Pinch, PinchReason, Profile, Tube, Vec3, sweep }
 import vectors { vec3 }
-import ../src/shapes { is_close, unpaired_edges }
+import ../src/shapes { is_close, turn_with, unpaired_edges }
 import ./frames { measure_spins }
 import ./jobs { Job, Ring, between, random_job, tubes_per_seed }
 import ./measure { facing, height_above, is_collapsed, lies_back_to_back, volume }
@@ -91,7 +91,7 @@ test "each point has just the reports that it should, in the path's order" (seed
   }
 }
 
-test "seen along a segment, a ring has the profile's size unless it's reported" (
+test "seen along a segment, a ring is the profile in its frame unless it's reported" (
   seed: u32,
   ends: Ends,
 ) {
@@ -103,9 +103,16 @@ test "seen along a segment, a ring has the profile's size unless it's reported" 
       direction = job.direction(start, end)
       for ring in [start, end] {
         if tube.pinches.has(Pinch { index: ring.index, reason: :too_sharp }) { continue }
+        frame = tube.frames[ring.index]
         for side, position in job.positions(tube, ring) {
           expected = job.profile.corners[side].length() * ring.scale
           expect (position - job.path[ring.index]).cross(direction).length().is_near(expected, 1e-9)
+
+          (corner, offset) = (job.profile.corners[side] * ring.scale, position - frame.origin)
+          unbent = frame.normal * corner.x + frame.binormal * corner.y
+          seen = offset - direction * offset.dot(direction)
+          expect is_close(seen, turn_with(unbent, frame.tangent, direction))
+          expect height_above(frame, position).abs() < 1e-9
         }
       }
     }
