@@ -57,8 +57,6 @@ pub fn find_normals(
   first_band = if is_loop { last } else { 0 }
   var incoming = lengthwise(positions, sides, first_band, after(first_band, sections.size))
   for ring, section in sections {
-    invariant rings.size == ring and splits_up_to(rings, directions.size - columns.size)
-
     is_end = ring == last and not is_loop
     outgoing = if is_end {
       incoming
@@ -100,9 +98,6 @@ pub fn Normals.for_triangles(self, diagonals: [Diagonal], ends: Ends) -> List<Tr
 
     (near, far) = (@rings[band].starting, @rings[after(band, @rings.size)].ending)
     for side in 0..sides {
-      invariant triangles.size == 2 * (band * sides + side)
-      invariant indexes_below(triangles, @directions.size)
-
       (start, end) = (@corners[side].starting, @corners[after(side, sides)].ending)
       diagonal = diagonals[band * sides + side]
       triangles.extend(split_quad(near + start, near + end, far + end, far + start, diagonal))

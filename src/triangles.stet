@@ -48,7 +48,11 @@ pub fn join_rings(rings: Int, sides: Int, ends: Ends, diagonals: [Diagonal]) -> 
   }
 
   match ends {
-    :looped => add_band(edit triangles, last, 0, diagonals[last..last + sides])
+    :looped => {
+      // The last ring isn't the second, so no band has joined it to the first yet.
+      prove last >= 2 * sides and diagonals[last..last + sides].size == sides
+      add_band(edit triangles, last, 0, diagonals[last..last + sides])
+    }
     :capped => {
       add_cap(edit triangles, 0, sides, center: last + sides, faces_forward: false)
       add_cap(edit triangles, last, sides, center: last + sides + 1, faces_forward: true)
