@@ -3,6 +3,7 @@
 ## Open questions about the spec
 - **Is an edge a pair of indexes?** Taken as yes. A cap or a square corner needs two normals at one position, so normals have indexes of their own, and no position is doubled for them. At a scale of 0, a ring's positions coincide but stay separate.
 - **Is every self-intersection a pinch?** Taken as no. Only neighboring points are compared, so distant parts of a path can pass through each other unreported. Faces that cross within one segment are reported, since some of them face inward.
+- **Should a step whose faces lie back to back be mended?** Taken as no. It's reported, and built as it was asked for, like any other pinch. Dropping a ring would change the caller's shape, and wouldn't help a profile that leaves out (0, 0).
 - **May a loop close on a symmetry of its profile,** such as a half turn of a ribbon? Taken as no, since the frames would jump at the seam. So there are no Möbius strips.
 
 ## Rules that must always hold
