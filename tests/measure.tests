@@ -1,5 +1,4 @@
 // Measurements of a finished tube, which use only what a caller sees.
-import arrays
 import math { pi }
 import tubes { Frame, Mesh, Triangle, Vec3 }
 
@@ -82,9 +81,12 @@ pub fn faces_outward(mesh: Mesh, surface: [Triangle], triangle: Triangle) -> Boo
 // How many times a closed surface wraps around a point, from the solid angles of its triangles.
 fn winding_number(mesh: Mesh, surface: [Triangle], point: Vec3) -> F64 {
   angle = surface.sum(triangle => {
-    [a, b, c] = arrays.map(triangle, at => (mesh.positions[at] - point).normalize_or_zero())
+    (first, second, third) = corners_of(mesh, triangle)
+    (a, b, c) = (toward(point, first), toward(point, second), toward(point, third))
     2.0 * a.dot(b.cross(c)).atan2(1.0 + a.dot(b) + b.dot(c) + c.dot(a))
   })
 
   (angle / (4.0 * pi)).round()
 }
+
+fn toward(from: Vec3, to: Vec3) -> Vec3 { (to - from).normalize_or_zero() }
