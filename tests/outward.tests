@@ -84,6 +84,24 @@ test "a ribbon that twists out of a bend is reported by its path index, at any s
   expect "{tube.pinches[0]}" == "the twist after point 2 makes the tube's faces cross beside a bend"
 }
 
+test "a crossing is reported when the faces aren't neighbors" {
+  outline = [(2.0, -1.0), (3.0, -1.0), (5.0, -1.0), (5.0, -0.5), (4.0, -0.5), (2.0, -0.5)]
+  bar = Profile.polygon(outline.map(((x, y)) => vec2(x, y)))
+  options = Options { twists: [0.0, 0.0, 1.5], scales: [1.0, 1.0, 3.0] }
+  tube = sweep(path_of([(10, -20, -10), (0, 0, 0), (0, 0, 3)]), bar, options)
+  expect crosses_itself(tube.mesh, tube.mesh.triangles)
+  expect tube.pinches == [Pinch { index: 1, reason: :faces_cross }]
+}
+
+test "a crossing is reported when the twist is slight" {
+  outline = [(100.0, -0.2), (100.0, 0.2), (99.0, 8.0), (98.0, -9.0), (98.0, -17.0)]
+  fin = Profile.polygon(outline.map(((x, y)) => vec2(x, y)))
+  options = Options { twists: [0.009, -0.007, -0.007] }
+  tube = sweep(path_of([(0, 0, -100), (0, 0, 0), (200, 0, 0)]), fin, options)
+  expect crosses_itself(tube.mesh, tube.mesh.triangles)
+  expect tube.pinches == [Pinch { index: 0, reason: :faces_cross }]
+}
+
 test "on a straight path, the steps and caps face outward too" (seed: u32) {
   var rng = random.new(seed)
   for _ in 0..tubes_per_seed {
