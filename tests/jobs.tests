@@ -1,6 +1,7 @@
 // Random input for `sweep`, and a plain model of the rings and segments that it asks for.
+import math { tau }
 import random
-import tubes { Ends, Options, Profile, Triangle, Tube, Vec3, sweep }
+import tubes { Ends, Options, Profile, Triangle, Tube, Vec2, Vec3, sweep }
 import vectors { vec2, vec3 }
 
 pub const tubes_per_seed = 20
@@ -36,8 +37,29 @@ pub fn random_job(edit rng: random.Rng, ends: Ends) -> Job {
 fn random_profile(edit rng: random.Rng) -> Profile {
   size = vec2(between(edit rng, 0.05, 1.0), between(edit rng, 0.05, 1.0))
   offset = vec2(rng.normal(), rng.normal()) * 0.2
-  corners = Profile.circle(1.0, rng.between(3, 8)).corners
-  Profile.polygon(corners.map(corner => corner * size + offset))
+  Profile.polygon(random_outline(edit rng).map(corner => corner * size + offset))
+}
+
+// Returns a convex outline with its corners on the unit circle. It can be regular or uneven, and
+// can have points along its sides.
+pub fn random_outline(edit rng: random.Rng) -> List<Vec2> {
+  count = rng.between(3, 8)
+  unevenness = if rng.chance(0.5) { 0.0 } else { 0.95 }
+  corners = List.filled_by(count, at => {
+    angle = tau * (F64(at) + unevenness * rng.float()) / F64(count)
+    vec2(angle.cos(), angle.sin())
+  })
+
+  split_share = if rng.chance(0.7) { 0.0 } else { 0.5 }
+  var outline = List<Vec2>()
+  for at, corner in corners {
+    outline.push(corner)
+    if rng.chance(split_share) {
+      outline.push(corner.mix(corners[(at + 1) % count], between(edit rng, 0.1, 0.9)))
+    }
+  }
+
+  outline
 }
 
 fn random_path(edit rng: random.Rng, ends: Ends, odd_share: F64) -> List<Vec3> {

@@ -35,13 +35,14 @@ pub fn crosses_itself(mesh: Mesh, triangles: [Triangle]) -> Bool {
 
 fn pierces(from: Vec3, to: Vec3, mesh: Mesh, triangle: Triangle) -> Bool {
   (a, b, c) = corners_of(mesh, triangle)
-  if signed_volume(a, b, c, from) * signed_volume(a, b, c, to) > -1e-18 { return false }
-  sides = [
-    signed_volume(from, to, a, b),
-    signed_volume(from, to, b, c),
-    signed_volume(from, to, c, a),
-  ]
-  sides.all(side => side > 1e-9) or sides.all(side => side < -1e-9)
+  if signed_volume(a, b, c, from) * signed_volume(a, b, c, to) >= 0.0 { return false }
+
+  // These are of unit vectors, so that what's put down to rounding doesn't depend on the size.
+  sides = [(a, b), (b, c), (c, a)].map(((start, end)) => {
+    toward(from, start).cross(toward(from, end)).dot(toward(from, to))
+  })
+
+  sides.all(side => side > 1e-12) or sides.all(side => side < -1e-12)
 }
 
 fn signed_volume(a: Vec3, b: Vec3, c: Vec3, d: Vec3) -> F64 { (b - a).cross(c - a).dot(d - a) }

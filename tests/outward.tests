@@ -1,9 +1,10 @@
 // Checks that each face has the tube behind it and open air in front, unless something is reported.
+import math { tau }
 import random
-import tubes { Ends, Options, Pinch, Profile, Triangle, Tube, sweep }
+import tubes { Ends, Options, Pinch, Profile, Triangle, Tube, Vec3, sweep }
 import vectors { vec2, vec3 }
 import ../src/shapes { path_of }
-import ./jobs { Job, Ring, between, random_job, tubes_per_seed }
+import ./jobs { Job, Ring, between, random_job, random_outline, tubes_per_seed }
 import ./measure { crosses_itself, faces_outward, is_collapsed }
 
 // Closes both ends of a band, since the rest of the tube is free to pass through it.
@@ -70,6 +71,56 @@ test "crossings are reported in tubes that invite them" {
   var rng = random.new(1), count = 0
   for _ in 0..4000 { count += check_segments(strained_job(edit rng)) }
   expect count >= 20
+}
+
+// The path has a bend and then a short segment, which is twisted. That's made as short as it can be
+// without the bend's being too tight, and then longer by the share `slack`.
+fn snug_job(profile: Profile, start: Vec3, options: Options, slack: F64) -> Job {
+  var job = Job { path: [start * 1e3, Vec3.zero(), vec3(0.0, 0.0, 1.0)], profile, options }
+  var short = 1.0, long = 1e3
+  for _ in 0..24 {
+    length = (short * long).sqrt()
+    job.path[2].z = length
+    is_tight = job.run().pinches.any(pinch => pinch.reason is :too_tight)
+    if is_tight { short = length } else { long = length }
+  }
+
+  job.path[2].z = long * (1.0 + slack)
+  job
+}
+
+test "crossings are reported for flat profiles of any outline, in a hard twist" {
+  var rng = random.new(1), count = 0
+  for _ in 0..2000 {
+    (size, offset) = (vec2(10.0, between(edit rng, 0.1, 3.0)), vec2(rng.normal(), rng.normal()))
+    profile = Profile.polygon(random_outline(edit rng).map(corner => corner * size + offset * 10.0))
+    angle = between(edit rng, 0.0, tau)
+    options = Options {
+      scales: [1.0, 1.0, between(edit rng, 0.3, 3.0)],
+      twists: [angle, angle, angle + between(edit rng, 1.0, 1.57)],
+    }
+
+    start = vec3(1.0, 0.0, between(edit rng, -1.0, 1.0))
+    count += check_segments(snug_job(profile, start, options, between(edit rng, 0.0, 0.1)))
+  }
+
+  expect count >= 100
+}
+
+// A slight twist only crosses faces where it takes a short side past the very inside of the bend.
+test "crossings are reported for a twist of any size" {
+  var rng = random.new(1), count = 0
+  twist = each(0.01, 0.1, 1.0)
+  for _ in 0..200 {
+    gap = twist * between(edit rng, 0.05, 0.5)
+    angles = [-gap, gap, between(edit rng, 0.6, 3.0), between(edit rng, 3.3, 5.6)]
+    profile = Profile.polygon(angles.map(angle => vec2(angle.cos(), angle.sin()) * 100.0))
+    first = -twist * rng.float()
+    options = Options { scales: [1.0, 1.0, 1.0], twists: [first, first, first + twist] }
+    count += check_segments(snug_job(profile, vec3(1.0, 0.0, 0.0), options, twist * twist / 100.0))
+  }
+
+  expect count >= 5
 }
 
 test "a ribbon that twists out of a bend is reported by its path index, at any size" {
