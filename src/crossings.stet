@@ -1,17 +1,100 @@
 // Finds faces that pass through each other between two rings.
-import ./geometry { Vec3, rescaled, rounding_share }
+import ./geometry { Vec3, rescaled, rounding_share, unit }
 import ./triangles { Triangle, after }
 
-// `band` has two triangles for each quad, in order around the tube. Only neighboring quads are
-// compared, which keeps this linear. In every crossing that's been seen, two of those crossed too.
-pub fn faces_cross(positions: [Vec3], band: [Triangle]) -> Bool {
-  sides = band.size / 2
-  for side in 0..sides {
-    next = after(side, sides)
-    for a in band[2 * side..2 * side + 2] {
-      for b in band[2 * next..2 * next + 2] {
-        if pierces(positions, a, b) or pierces(positions, b, a) { return true }
-      }
+// The surface between two rings, neither of which reaches the other's plane.
+pub data Band {
+  // The whole mesh's.
+  positions: [Vec3],
+  // There are two for each quad, in order around the tube.
+  triangles: [Triangle],
+  near: [Vec3],
+  far: [Vec3],
+}
+
+// The quads of a band from its corner `start` to its corner `end`.
+data Strip { start: Int, end: Int }
+
+fn Strip.size(self) -> Int { @end - @start }
+
+fn Strip.halves(self) -> (Strip, Strip) {
+  middle = @start + @size() / 2
+  (Strip { start: @start, end: middle }, Strip { start: middle, end: @end })
+}
+
+// Whether any two of the band's faces pass through each other.
+pub fn Band.crosses_itself(self) -> Bool {
+  @turns_back() and @crosses_within(Strip { start: 0, end: @near.size })
+}
+
+// Whether a face looks toward the center of either ring. If none does, the band goes once around
+// the line between those without turning back, and can't meet itself. Most bands are like that.
+fn Band.turns_back(self) -> Bool {
+  centers = [center_of(@near), center_of(@far)]
+  @triangles.any(([a, b, c]) => {
+    corner = @positions[a]
+    facing = rescaled(@positions[b] - corner).cross(rescaled(@positions[c] - corner))
+    centers.any(center => facing.dot(rescaled(center - corner)) > rounding_share)
+  })
+}
+
+// This is exact for a tip, whose corners coincide.
+fn center_of(ring: [Vec3]) -> Vec3 {
+  var offset = Vec3.zero()
+  for corner in ring { offset += (corner - ring[0]) / F64(ring.size) }
+  ring[0] + offset
+}
+
+fn Band.crosses_within(self, strip: Strip) -> Bool {
+  if strip.size() == 1 { return false }
+  (first, second) = strip.halves()
+  @crosses_within(first) or @crosses_within(second) or @strips_cross(first, second)
+}
+
+// Halves the strips until they're plainly apart, so that few pairs of quads have to be compared.
+fn Band.strips_cross(self, a: Strip, b: Strip) -> Bool {
+  if a.size() < b.size() { return @strips_cross(b, a) }
+  if @are_apart(a, b) { return false }
+  if a.size() == 1 { return @quads_cross(a.start, b.start) }
+  (first, second) = a.halves()
+  @strips_cross(first, b) or @strips_cross(second, b)
+}
+
+// Whether a plane is found that has one strip on each side. A poor guess at it only costs time.
+fn Band.are_apart(self, a: Strip, b: Strip) -> Bool {
+  (near_a, near_b) = (middle_of(@near, a), middle_of(@near, b))
+  (far_a, far_b) = (middle_of(@far, a), middle_of(@far, b))
+  along = unit((far_a - near_a) + (far_b - near_b)) else return false
+
+  // Seen along the strips, this is halfway between the ways from one to the other on each ring.
+  at_near = unit(across(near_b - near_a, along)) else return false
+  at_far = unit(across(far_b - far_a, along)) else return false
+  toward_b = at_near + at_far
+  @reach(a, near_a, toward_b) < -@reach(b, near_a, -toward_b)
+}
+
+fn middle_of(ring: [Vec3], strip: Strip) -> Vec3 {
+  ring[strip.start].mix(ring[after(strip.end - 1, ring.size)], 0.5)
+}
+
+fn across(vector: Vec3, direction: Vec3) -> Vec3 { vector - direction * vector.dot(direction) }
+
+// Returns how far a strip reaches past `origin` in a direction.
+fn Band.reach(self, strip: Strip, origin: Vec3, direction: Vec3) -> F64 {
+  var most = -F64.infinity()
+  for at in strip.start..=strip.end {
+    corner = if at == @near.size { 0 } else { at }
+    most = max(most, (@near[corner] - origin).dot(direction))
+    most = max(most, (@far[corner] - origin).dot(direction))
+  }
+
+  most
+}
+
+fn Band.quads_cross(self, first: Int, second: Int) -> Bool {
+  for a in @triangles[2 * first..][..2] {
+    for b in @triangles[2 * second..][..2] {
+      if pierces(@positions, a, b) or pierces(@positions, b, a) { return true }
     }
   }
 

@@ -1,7 +1,7 @@
 // Finds where a tube folds into itself or narrows.
 import math { pi }
 import vectors { vec2 }
-import ./crossings { faces_cross }
+import ./crossings { Band }
 import ./geometry { Vec2, rounding_share }
 import ./mesh { Mesh }
 import ./miter { Miter }
@@ -17,11 +17,10 @@ const negligible_share = 1e-6
 // nothing at a half turn.
 const max_segment_twist = pi / 2.0
 
-// The search for faces that cross costs as much as the rest of a sweep, so it's only made where a
-// segment's miters could use up this share of it, and that share times its twist is this large.
-// Neither limit is proved. In 70 million random segments, the least that crossed had 0.7 and 0.38.
+// Faces are only searched for a crossing where a segment's miters could use up this share of it.
+// It takes about 0.71 to fold one, since that's as far as a quarter turn narrows the segment. This
+// limit isn't proved, but a search for the least share that crosses ended at 0.708.
 const least_crossing_share = 0.5
-const least_crossing_strain = 0.02
 
 // `index` is a position in the caller's path. If that point is repeated, it's the first of them.
 pub data Pinch { index: Int, reason: PinchReason }
@@ -147,19 +146,25 @@ fn find_crossings(
   ends: Ends,
   is_tight: [Bool],
 ) -> List<Bool> {
-  (reach, band_size) = (reach_of(corners), 2 * corners.size)
+  (reach, sides) = (reach_of(corners), corners.size)
   var has_crossing = List.filled(joints.size, false)
   for band in 0..band_count(rings.size, ends) {
     (near, far) = (rings[band], rings[after(band, rings.size)])
     segment = joints[near.joint]
     slopes = miters[near.joint].slope + miters[far.joint].slope
     share = reach * max(near.scale, far.scale) * slopes / segment.length
-    may_cross = share > least_crossing_share and share * segment.twist.abs() > least_crossing_strain
+    may_cross = share > least_crossing_share
     if near.joint == far.joint or not may_cross or is_over_twisted(segment) { continue }
     if [near.joint, far.joint].any(at => is_tight[at] or miters[at].is_cut_short) { continue }
 
-    triangles = mesh.triangles[band * band_size..(band + 1) * band_size]
-    has_crossing[near.joint] = faces_cross(mesh.positions, triangles)
+    surface = Band {
+      positions: mesh.positions,
+      triangles: mesh.triangles[2 * band * sides..][..2 * sides],
+      near: mesh.positions[band * sides..][..sides],
+      far: mesh.positions[after(band, rings.size) * sides..][..sides],
+    }
+
+    has_crossing[near.joint] = surface.crosses_itself()
   }
 
   has_crossing

@@ -153,6 +153,13 @@ test "a crossing is reported when the twist is slight" {
   expect tube.pinches == [Pinch { index: 0, reason: :faces_cross }]
 }
 
+// Comparing every pair of these faces would take minutes.
+test "a segment with very many sides is searched in time" {
+  flat = Profile.polygon(Profile.circle(1.0, 50_000).corners.map(corner => corner * vec2(1.0, 0.1)))
+  path = path_of([(0, 0, -9), (0, 0, 0), (0, 1, 0)])
+  expect sweep(path, flat, Options { twists: [0.0, 0.0, 0.3] }).pinches.is_empty()
+}
+
 test "on a straight path, the steps and caps face outward too" (seed: u32) {
   var rng = random.new(seed)
   for _ in 0..tubes_per_seed {
