@@ -148,6 +148,19 @@ test "a scale of 0 is a pinch anywhere but at an end" {
   expect indexes(sweep(path, square(), Options { scales, ends: :looped }), :no_width) == [0, 2, 4]
 }
 
+test "a scale that misses 0 only by rounding is a pinch too" {
+  path = List.filled_by(21, at => point(1, 1, at))
+  sausages = List.filled_by(21, at => (pi * F64(at) / 10.0).sin().abs())
+  expect sweep(path, square(), Options { scales: sausages }).pinches
+    == [Pinch { index: 10, reason: :no_width }]
+}
+
+test "a scale of 0 isn't hidden by one at the same point that's nearly 0" {
+  path = path_of([(0, 0, 0), (0, 0, 1), (0, 0, 1), (0, 0, 2)])
+  expect sweep(path, square(), Options { scales: [1.0, 1e-13, 0.0, 1.0] }).pinches
+    == [Pinch { index: 1, reason: :no_width }]
+}
+
 test "one segment with a tip at both ends has no width" {
   path = path_of([(0, 0, 0), (0, 0, 0), (0, 0, 9)])
   ends: Ends = each(:capped, :open)
