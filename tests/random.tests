@@ -165,6 +165,26 @@ test "a repeat that's off by rounding gives the same tube as an exact one" (seed
   }
 }
 
+test "scales that are off by rounding give the same pinches and rings as exact ones" (
+  seed: u32,
+  ends: Ends,
+) {
+  var rng = random.new(seed)
+  for _ in 0..tubes_per_seed {
+    exact = random_job(edit rng, ends)
+    var rounded = copy exact
+    error = (exact.options.scales.max() else 0.0) * 1e-13
+    for edit scale in rounded.options.scales { scale += error * rng.float() }
+
+    (tube, expected) = (rounded.run(), exact.run())
+    expect tube.pinches == expected.pinches
+    expect tube.mesh.positions.size == expected.mesh.positions.size
+    for at, position in tube.mesh.positions {
+      expect is_close(position, expected.mesh.positions[at])
+    }
+  }
+}
+
 // The tests above would say little if the tubes stopped having these.
 test "the random tubes include each common pinch, and steps and tips with none" {
   var rng = random.new(1)
