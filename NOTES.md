@@ -16,7 +16,7 @@
 7. I get a mesh of finite numbers and valid indexes, or a failure that says what's wrong with my input.
 
 ## Other rules
-- A point repeats its neighbor if they differ by at most 1e-12 of the path's largest coordinate. A profile's corners and a path's scales are compared in the same way.
+- A point repeats its neighbor if they differ by at most 1e-12 of the path's largest coordinate. A profile's corners and a path's scales are compared in the same way, and a scale that's at most 1e-12 of the largest counts as 0.
 - Repeats share the first one's frame, twist and pinch index. The exception is the twist of a point that closes a loop, which says how far the last segment turns.
 - If a loop doesn't repeat its first point, its last segment twists toward the first angle, but no faster than its fastest other segment.
 - A path needs 2 points apart from repeats, and a loop needs 3.

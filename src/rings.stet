@@ -7,12 +7,13 @@ import ./spine { Frame, Joint }
 // band between two rings of one joint is a flat step.
 pub data Ring { joint: Int, scale: F64 }
 
-// Takes the joint and the scale for each point of the path.
+// Takes the joint and the scale for each point of the path. A scale that misses 0 only by rounding
+// is made 0, so that later code can tell a tip by an exact comparison.
 pub fn list_rings(joint_of: [Int], scales: [F64], is_loop: Bool) -> List<Ring> {
   tolerance = (scales.max() else 0.0) * rounding_share
   var rings = List<Ring>()
   for index, joint in joint_of {
-    ring = Ring { joint, scale: scales[index] }
+    ring = Ring { joint, scale: if scales[index] > tolerance { scales[index] } else { 0.0 } }
     if not (rings.last() is some(last) and is_repeat(ring, last, tolerance)) { rings.push(ring) }
   }
 
