@@ -31,6 +31,12 @@ test "a dent is named by its index in the outline" {
   expect polygon_of(dart.reversed()) fails :not_convex(1)
 }
 
+test "a side that overshoots and comes back is blamed, and not a sound corner" {
+  square = [(0.0, 0.0), (0.0, 2.0), (2.0, 2.0), (2.0, -1.0), (2.0, 0.0)]
+  expect polygon_of(square) fails :not_convex(3)
+  expect polygon_of(square.reversed()) fails :not_convex(0)
+}
+
 test "a dent of up to a millionth of a radian is accepted" {
   expect polygon_of([(0.0, 0.0), (1.0, 4e-7), (2.0, 0.0), (1.0, 1.0)]).corners.size == 4
   expect polygon_of([(0.0, 0.0), (1.0, 6e-7), (2.0, 0.0), (1.0, 1.0)]) fails :not_convex(1)
