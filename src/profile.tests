@@ -37,6 +37,37 @@ test "a side that overshoots and comes back is blamed, and not a sound corner" {
   expect polygon_of(square.reversed()) fails :not_convex(0)
 }
 
+type Fault = dent | swap | spike | slit
+
+// Spoils an outline at its corner `at`, and perhaps at the next.
+fn spoil(edit outline: List<Vec2>, at: Int, fault: Fault) {
+  corner = outline[at]
+  match fault {
+    :dent => outline[at] = corner * 0.2
+    :swap => outline.swap(at, at + 1)
+    :spike | :slit => {
+      outline.insert(at, corner * if fault is :spike { 2.0 } else { 0.5 })
+      outline.insert(at, corner)
+    }
+  }
+}
+
+fn blamed_corner(outline: [Vec2]) -> Int? {
+  _ = Profile.polygon(outline) catch :not_convex(index) { return index }
+  none
+}
+
+test "an outline with one fault is refused for a corner at that fault, at any size" {
+  (sides, fault) = (each(7..14), each(Fault.all))
+  flip = vec2(1.0, each(1.0, -1.0)) * each(1e-300, 1.0, 1e99)
+  for at in 0..sides - 1 {
+    var outline = Profile.circle(1.0, sides).corners
+    spoil(edit outline, at, fault)
+    blamed = blamed_corner(outline.map(corner => corner * flip))
+    expect blamed == at or blamed == at + 1
+  }
+}
+
 test "a dent of up to a millionth of a radian is accepted" {
   expect polygon_of([(0.0, 0.0), (1.0, 4e-7), (2.0, 0.0), (1.0, 1.0)]).corners.size == 4
   expect polygon_of([(0.0, 0.0), (1.0, 6e-7), (2.0, 0.0), (1.0, 1.0)]) fails :not_convex(1)
