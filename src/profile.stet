@@ -68,19 +68,29 @@ pub fn Profile.polygon(outline: [Vec2]) -> Profile fails ProfileError {
 
   var corners = kept.map(index => outline[index])
   turns = turns_at(corners)
-  winding = turns.sum()
-  if turns.find_where(turn => not is_convex(if winding < 0.0 { -turn } else { turn })) is some(at) {
+  is_clockwise = goes_clockwise(corners)
+  if turns.find_where(turn => not is_convex(if is_clockwise { -turn } else { turn })) is some(at) {
     fail :not_convex(kept[at])
   }
 
   // A star turns the same way at every corner, but goes around more than once.
-  if winding.abs() > tau + pi { fail :crosses_itself }
-  if winding < 0.0 { corners.reverse() }
+  if turns.sum().abs() > tau + pi { fail :crosses_itself }
+  if is_clockwise { corners.reverse() }
   Profile { corners }
 }
 
 fn check_size(size: F64) fails ProfileError {
   if not (size > 0.0 and is_in_range(size)) { fail :bad_size }
+}
+
+// This goes by the area. The turns are no guide in a faulty outline, since one small loop or spike
+// can cancel all of the others.
+fn goes_clockwise(corners: [Vec2]) -> Bool {
+  offsets = corners.map(corner => corner - corners[0])
+  size = offsets.map(offset => offset.max_abs_component()).max() else panic("there are corners")
+  var area = 0.0
+  for at in 1..offsets.size { area += (offsets[at - 1] / size).cross(offsets[at] / size) }
+  area < 0.0
 }
 
 // A half turn is the tip of a spike with no width.
