@@ -3,7 +3,9 @@ import math { pi }
 import random
 import tubes { Ends, Frame, Options, Profile, Tube, Vec3, sweep }
 import vectors { vec3 }
-import ../src/shapes { GridPoint, circle, grid_path, is_close, path_of, point, spin_between }
+import ../src/shapes {
+  GridPoint, circle, grid_path, is_close, path_of, point, spin_between, trefoil,
+}
 import ./jobs { Job, Ring, random_job, tubes_per_seed }
 
 fn square() -> Profile { Profile.rectangle(0.2, 0.2) }
@@ -148,4 +150,10 @@ test "the twist of a loop's closing point says how far the last segment turns" {
   for at in 0..4 {
     expect frames[at].normal.z.is_near((-0.25 * F64(at)).sin(), 1e-9)
   }
+}
+
+test "a knot has no seam when all of its twists are one huge angle" {
+  options = Options { ends: :looped, twists: List.filled(200, each(1e17, 1e100)) }
+  frames = sweep(trefoil(200), square(), options).frames
+  expect (frames[199].normal - frames[0].normal).length() < 0.1
 }
