@@ -157,3 +157,20 @@ test "a knot has no seam when all of its twists are one huge angle" {
   frames = sweep(trefoil(200), square(), options).frames
   expect (frames[199].normal - frames[0].normal).length() < 0.1
 }
+
+test "adding one angle to every twist changes no spin between frames" (seed: u32, ends: Ends) {
+  var rng = random.new(seed)
+  for _ in 0..tubes_per_seed {
+    // The twists are rounded to what the large angle can carry, so that both jobs ask for the same.
+    angle = 1.0.ldexp(rng.between(0, 70)) * if rng.chance(0.5) { 1.0 } else { -1.0 }
+    var shifted = random_job(edit rng, ends)
+    shifted.options.twists = shifted.options.twists.map(twist => twist + angle)
+    var plain = copy shifted
+    plain.options.twists = shifted.options.twists.map(twist => twist - angle)
+
+    expected = measure_spins(plain, plain.run())
+    for at, spin in measure_spins(plain, shifted.run()) {
+      expect spin.extra.is_near(expected[at].extra, 1e-9)
+    }
+  }
+}
