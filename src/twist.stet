@@ -26,14 +26,15 @@ pub fn apply_twist(edit joints: [Joint], twists: [F64], is_loop: Bool, closing: 
       none => closing_twist(joints, first_angle - last_angle)
     }
 
-    unclosed = last_angle + joints[last].twist - first_angle
+    unclosed = (last_angle - first_angle) + joints[last].twist
     leftover = shortest_turn(-loop_mismatch(joints[last], joints[0]) - unclosed)
   }
 
   total_length = joints.sum(joint => joint.length)
   var spread = 0.0
   for edit joint in joints {
-    joint.frame = spun(joint.frame, twists[joint.index] + spread)
+    // Adding the two angles would round the spread away, if the caller's is very large.
+    joint.frame = spun(spun(joint.frame, twists[joint.index]), spread)
     share = leftover * (joint.length / total_length)
     joint.twist += share
     spread += share
