@@ -22,6 +22,11 @@ test "two bends that would each fit are too tight together, unless they turn opp
   expect sweep(start + [vec3(1.5, 0.0, 9.0)], square()).pinches.is_empty()
 }
 
+test "a bend that's too tight is reported, even beside one that's a million times worse" {
+  path = [vec3(20.0, 0.0, 1e7), vec3(0.0, 0.0, 0.0), vec3(0.0, 0.0, 0.5), vec3(9.0, 0.0, 0.5)]
+  expect indexes(sweep(path, square(), Options { miter_limit: 1e8 }), :too_tight) == [1, 2]
+}
+
 test "a ring pinches all around once the profile reaches its center" {
   options = Options { ends: :looped }
   expect sweep(circle(1.0, 100), Profile.circle(0.99), options).pinches.is_empty()
