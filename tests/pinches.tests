@@ -27,6 +27,19 @@ test "a bend that's too tight is reported, even beside one that's a million time
   expect indexes(sweep(path, square(), Options { miter_limit: 1e8 }), :too_tight) == [1, 2]
 }
 
+test "a bend is reported if it's too tight alone, however far its neighbor turns the same way" {
+  turns = [1e-7, 1e-3, 1.0, 3.0, pi - 1e-5]
+  (first, second) = (turns[each(0..5)], turns[each(0..5)])
+
+  // The square reaches 1 from the path, so this is half of the leg that the second bend needs.
+  corner = vec3(0.0, 0.0, (second / 2.0).tan() / 2.0)
+  start = vec3(first.sin(), 0.0, -first.cos()) * 1e3
+  path = [start, vec3(0.0, 0.0, 0.0), corner, corner + vec3(second.sin(), 0.0, second.cos()) * 1e3]
+  options = Options { miter_limit: 1e8 }
+  expect indexes(sweep(path, square(), options), :too_tight).has(2)
+  expect indexes(sweep(path.reversed(), square(), options), :too_tight).has(1)
+}
+
 test "a ring pinches all around once the profile reaches its center" {
   options = Options { ends: :looped }
   expect sweep(circle(1.0, 100), Profile.circle(0.99), options).pinches.is_empty()
