@@ -115,6 +115,7 @@ fn find_tight_bends(
     near_lean_at_far = near_lean.rotate(vec2(cos, -sin))
     far_lean_at_near = far_lean.rotate(vec2(cos, sin))
 
+    room = segment.length * (1.0 - negligible_share)
     for (start_lean, end_lean) in [
       (near_lean * near.scale, far_lean_at_near * near.scale),  // The near ring's corners
       (near_lean_at_far * far.scale, far_lean * far.scale),     // The far ring's corners
@@ -123,11 +124,13 @@ fn find_tight_bends(
       for corner in corners {
         (at_start, at_end) = (corner.dot(start_lean), corner.dot(end_lean))
         used = at_start + at_end
-        if used < segment.length * (1.0 - negligible_share) { continue }
+        if used < room { continue }
 
-        // An end that's straight, or that bends the other way, isn't to blame.
-        if at_start > used * negligible_share { is_tight[near.joint] = true }
-        if at_end > used * negligible_share { is_tight[far.joint] = true }
+        // An end that's straight, or that bends the other way, isn't to blame. But one that uses up
+        // the segment by itself always is.
+        excused = min(used * negligible_share, room)
+        if at_start > excused { is_tight[near.joint] = true }
+        if at_end > excused { is_tight[far.joint] = true }
       }
     }
   }
