@@ -13,11 +13,15 @@ pub data Band {
 }
 
 // The quads of a band from its corner `start` to its corner `end`.
-data Strip { start: Int, end: Int }
+data Strip { start: Size, end: Size } where start < end
 
 fn Strip.size(self) -> Int { @end - @start }
 
 fn Strip.halves(self) -> (Strip, Strip) {
+  require @size() >= 2
+
+  claim result.0.size() < @size() and result.1.size() < @size()
+
   middle = @start + @size() / 2
   (Strip { start: @start, end: middle }, Strip { start: middle, end: @end })
 }
@@ -46,18 +50,23 @@ fn center_of(ring: [Vec3]) -> Vec3 {
 }
 
 fn Band.crosses_within(self, strip: Strip) -> Bool {
+  decreases strip.size()
+
   if strip.size() == 1 { return false }
   (first, second) = strip.halves()
   @crosses_within(first) or @crosses_within(second) or @strips_cross(first, second)
 }
 
 // Halves the strips until they're plainly apart, so that few pairs of quads have to be compared.
+// allow(deep-input): each call halves one of the strips, so the depth is under 64.
 fn Band.strips_cross(self, a: Strip, b: Strip) -> Bool {
-  if a.size() < b.size() { return @strips_cross(b, a) }
+  decreases a.size() + b.size()
+
   if @are_apart(a, b) { return false }
-  if a.size() == 1 { return @quads_cross(a.start, b.start) }
-  (first, second) = a.halves()
-  @strips_cross(first, b) or @strips_cross(second, b)
+  (larger, smaller) = if a.size() < b.size() { (b, a) } else { (a, b) }
+  if larger.size() == 1 { return @quads_cross(a.start, b.start) }
+  (first, second) = larger.halves()
+  @strips_cross(first, smaller) or @strips_cross(second, smaller)
 }
 
 // Whether a plane is found that has one strip on each side. A poor guess at it only costs time.
