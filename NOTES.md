@@ -2,9 +2,11 @@
 
 ## Open questions about the spec
 - **Is an edge a pair of indexes?** Taken as yes. A cap or a square corner needs two normals at one position, so normals have indexes of their own, and no position is doubled for them. At a scale of 0, a ring's positions coincide but stay separate.
-- **Is every self-intersection a pinch?** Taken as no. Only neighboring points are compared, so distant parts of a path can pass through each other unreported. Faces that cross within one segment are reported, since some of them face inward.
+- **Is every self-intersection a pinch?** Taken as no. Only neighboring points are compared, so other parts of a path can pass through each other unreported. They needn't be far apart: the turns of a tightly wound coil overlap with no pinch, and so do the legs of a hairpin that draw together again. Reporting those would take a search of the whole mesh. Faces that cross within one segment are reported, since some of them face inward.
 - **Should a step whose faces lie back to back be mended?** Taken as no. It's reported, and built as it was asked for, like any other pinch. Dropping a ring would change the caller's shape, and wouldn't help a profile that leaves out (0, 0).
-- **May a loop close on a symmetry of its profile,** such as a half turn of a ribbon? Taken as no, since the frames would jump at the seam. So there are no Möbius strips.
+- **May a loop close on a symmetry of its profile,** such as a half turn of a ribbon? Taken as no, since the frames would jump at the seam. So there are no Möbius strips. A half turn is a tie: on a flat loop, π goes to no twist, and -π to a whole turn.
+- **Is a point that's very near its neighbor a repeat?** Taken as only within 1e-12. Noise of 1e-8, as from 32-bit floats, makes real bends. They can spin the rest of the tube by a quarter turn, and are reported only if they fold it. The alternative is a tolerance that the caller chooses.
+- **Should a circle have a limit on its sides?** Taken as no, like the length of a path. So billions of sides run out of memory, and don't fail with a `ProfileError`. A limit would need a new case of that type.
 
 ## Rules that must always hold
 1. A capped or looped tube has no holes: every edge belongs to exactly two triangles.
@@ -27,7 +29,7 @@
 - A segment's twist includes its share of a loop's leftover, and may pass a quarter turn by 1e-6 of that before it's reported.
 - A tube of one segment with a scale of 0 at both ends is reported as having no width at point 0.
 - Crossing faces aren't reported for a segment that's over-twisted, or has a bend that's too tight or too sharp.
-- Where two bends share the blame for a fold, both are reported. A point can have several reasons, and pinches come in the path's order.
-- A profile may go either way around, have points along a side, and leave out (0, 0). A dent of up to 1e-6 radians is accepted.
+- Where two bends share the blame for a fold, both are reported, unless one has at most 1e-6 of the blame and would fit by itself. A point can have several reasons, and pinches come in the path's order.
+- A profile may go either way around, have points along a side, and leave out (0, 0). A dent of up to 1e-6 radians is accepted. A faulty outline is refused for its first corner that doubles back, or turns against the way that its area goes around.
 - Coordinates, scales, twists and the miter limit are at most 1e100 in size, so that no vertex overflows. Rings × sides is at most about 429 million, so that indexes fit in 32 bits.
 - Positions come ring by ring in the path's order, and then the centers of the two caps.
