@@ -19,6 +19,9 @@ pub data Options {
   miter_limit: F64 = 4.0,
   // Where the surface turns by more than this many radians, its normals show a sharp edge.
   crease_angle: F64 = 35.0 * pi / 180.0,
+  // A point that's at most this far from the last one that wasn't a repeat counts as repeating it.
+  // It's in the path's units. Set it above the path's noise, which would otherwise make real bends.
+  repeat_distance: F64 = 0.0,
 }
 
 pub type SweepError =
