@@ -3,7 +3,7 @@
 pub module
 
 import ./src/edges { indexes_below, is_watertight }
-import ./src/geometry
+import ./src/geometry { distance }
 import ./src/input_rules { is_true_of, is_valid }
 import ./src/mesh as meshes
 import ./src/miter { miter_at }
@@ -68,6 +68,14 @@ pub fn sweep(path: [Vec3], profile: Profile, options: Options = Options {}) -> T
   claim if succeeds {
     result.frames.size == path.size and every at in 1..path.size {
       if path[at] == path[at - 1] { identical(result.frames[at], result.frames[at - 1]) }
+    }
+  }
+
+  // Noise never makes a segment: neighboring frames are one, or are beyond the repeat distance.
+  claim if succeeds {
+    every at in 1..path.size {
+      (last, next) = (result.frames[at - 1], result.frames[at])
+      identical(last, next) or not (distance(last.origin, next.origin) <= options.repeat_distance)
     }
   }
 

@@ -1,7 +1,10 @@
 // Checks points that only nearly repeat, with and without a repeat distance.
-import tubes { Options, Pinch, Profile, Vec3, sweep }
+import random
+import tubes { Ends, Options, Pinch, Profile, Vec3, sweep }
 import vectors { vec3 }
-import ../src/shapes { path_of, point }
+import ../src/shapes { path_of, point, unpaired_edges }
+import ./frames { measure_spins }
+import ./jobs { Job, between, random_job, tubes_per_seed }
 
 fn bar() -> Profile { Profile.rectangle(0.2, 0.05) }
 
@@ -63,4 +66,89 @@ test "a pinch among near repeats has the index of the first of them" {
 
   expect sweep(path, bar(), Options { repeat_distance: 1e-6 }).pinches
     == [Pinch { index: 2, reason: :too_tight }]
+}
+
+fn random_direction(edit rng: random.Rng) -> Vec3 {
+  vec3(rng.normal(), rng.normal(), rng.normal()).normalize_or_zero()
+}
+
+test "noise within the repeat distance changes nothing, in any units" (seed: u32, ends: Ends) {
+  var rng = random.new(seed)
+  for _ in 0..tubes_per_seed {
+    var exact = random_job(edit rng, ends)
+    gaps = exact.segments().map(((a, b)) => (exact.path[b.index] - exact.path[a.index]).length())
+    factor = 1.0.ldexp(rng.between(-900, 300))
+    reach = (gaps.min() else panic("there are segments")) * factor * 0.4.powi(rng.between(1, 20))
+    exact.path = exact.path.map(point => point * factor)
+    exact.profile = Profile.polygon(exact.profile.corners.map(corner => corner * factor))
+
+    var noisy = copy exact
+    noisy.options.repeat_distance = reach
+    for at, point in exact.path {
+      if exact.path[..at].has(point) {
+        noisy.path[at] += random_direction(edit rng) * (reach * between(edit rng, 0.0, 0.99))
+      }
+    }
+
+    expect noisy.run() == exact.run()
+  }
+}
+
+// A plain model of the rules in NOTES.md, which moves each repeat onto the point that it repeats.
+fn with_exact_repeats(job: Job) -> Job {
+  (path, reach) = (job.path, job.options.repeat_distance)
+  var exact = List<Vec3>()
+  for point in path {
+    exact.push(
+      if exact.last() is some(last) and (point - last).length() <= reach { last } else { point }
+    )
+  }
+
+  for at in reverse 0..path.size {
+    is_closing = [path[at], exact[at]].any(point => (point - path[0]).length() <= reach)
+    if job.options.ends is not :looped or not is_closing { break }
+    exact[at] = path[0]
+  }
+
+  Job { ..job, path: exact, options: Options { ..job.options, repeat_distance: 0.0 } }
+}
+
+// The path wanders about its first point, in hops that are much the same size as its repeat
+// distance. So it often ends among points that are near both the first and each other.
+fn crowded_job(edit rng: random.Rng, ends: Ends) -> Job {
+  var path = [point(0, 0, 0)] + List<Vec3>()
+  for at in 0..rng.between(2, 20) {
+    path.push(path[at] * 0.7 + random_direction(edit rng) * rng.float())
+  }
+
+  options = Options {
+    ends,
+    scales: path.map(_ => if rng.chance(0.8) { 1.0 } else { between(edit rng, 0.5, 1.5) }),
+    twists: path.map(_ => between(edit rng, -0.7, 0.7)),
+    repeat_distance: between(edit rng, 0.0, 1.2),
+  }
+
+  Job { path, profile: bar(), options }
+}
+
+test "any repeat distance gives the tube of exact repeats, with no hole or seam" (
+  seed: u32,
+  ends: Ends,
+) {
+  var rng = random.new(seed)
+  for _ in 0..tubes_per_seed {
+    job = crowded_job(edit rng, ends)
+    exact = with_exact_repeats(job)
+    expected = exact.run() catch :too_few_points(needed) {
+      expect job.run() fails :too_few_points(needed)
+      continue
+    }
+
+    tube = job.run()
+    expect tube == expected
+    expect ends is :open or unpaired_edges(tube.mesh.triangles).is_empty()
+    spins = measure_spins(exact, tube)
+    rate = spins.sum(spin => spin.extra) / spins.sum(spin => spin.length)
+    expect spins.all(spin => spin.extra.is_near(rate * spin.length, 1e-6))
+  }
 }
