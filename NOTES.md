@@ -5,7 +5,7 @@
 - **Is every self-intersection a pinch?** Taken as no. Only neighboring points are compared, so other parts of a path can pass through each other unreported. They needn't be far apart: the turns of a tightly wound coil overlap with no pinch, and so do the legs of a hairpin that draw together again. Reporting those would take a search of the whole mesh. Faces that cross within one segment are reported, since some of them face inward.
 - **Should a step whose faces lie back to back be mended?** Taken as no. It's reported, and built as it was asked for, like any other pinch. Dropping a ring would change the caller's shape, and wouldn't help a profile that leaves out (0, 0).
 - **May a loop close on a symmetry of its profile,** such as a half turn of a ribbon? Taken as no, since the frames would jump at the seam. So there are no Möbius strips. A half turn is a tie: on a flat loop, π goes to no twist, and -π to a whole turn.
-- **Is a point that's very near its neighbor a repeat?** Taken as only within 1e-12. Noise of 1e-8, as from 32-bit floats, makes real bends. They can spin the rest of the tube by a quarter turn, and are reported only if they fold it. The alternative is a tolerance that the caller chooses.
+- **What does a point at a loop's end repeat, if it's within the repeat distance of both the first point and the last one that wasn't a repeat?** Taken as the first point, so it closes the loop. The choice decides that point's frame, and how its twist and scale are used.
 - **Should a circle have a limit on its sides?** Taken as no, like the length of a path. So billions of sides run out of memory, and don't fail with a `ProfileError`. A limit would need a new case of that type.
 
 ## Rules that must always hold
@@ -16,9 +16,11 @@
 5. The tube keeps its thickness through a bend, unless that bend is reported.
 6. Where nothing is reported, the mesh faces outward, and no normal is behind its triangle.
 7. I get a mesh of finite numbers and valid indexes, or a failure that says what's wrong with my input.
+8. Points that repeat within my repeat distance give the same mesh as exact repeats would. Rules 1, 3 and 4 hold whatever that distance is.
 
 ## Other rules
-- A point repeats its neighbor if they differ by at most 1e-12 of the path's largest coordinate. A profile's corners and a path's scales are compared in the same way, and a scale that's at most 1e-12 of the largest counts as 0.
+- A point repeats the last one that wasn't a repeat if they differ by at most 1e-12 of the path's largest coordinate, or are at most the repeat distance apart in a straight line. In a loop, points at the end that are that near the first point repeat it, and take their own repeats with them.
+- A profile's corners and a path's scales are compared by that 1e-12 alone, and a scale that's at most 1e-12 of the largest counts as 0.
 - Repeats share the first one's frame, twist and pinch index. The exception is the twist of a point that closes a loop, which says how far the last segment turns.
 - If a loop doesn't repeat its first point, its last segment twists toward the first angle, but no faster than its fastest other segment.
 - A path needs 2 points apart from repeats, and a loop needs 3.
@@ -31,5 +33,5 @@
 - Crossing faces aren't reported for a segment that's over-twisted, or has a bend that's too tight or too sharp.
 - Where two bends share the blame for a fold, both are reported, unless one has at most 1e-6 of the blame and would fit by itself. A point can have several reasons, and pinches come in the path's order.
 - A profile may go either way around, have points along a side, and leave out (0, 0). A dent of up to 1e-6 radians is accepted. A faulty outline is refused for its first corner that doubles back, or turns against the way that its area goes around.
-- Coordinates, scales, twists and the miter limit are at most 1e100 in size, so that no vertex overflows. Rings × sides is at most about 429 million, so that indexes fit in 32 bits.
+- Coordinates, scales, twists, the miter limit and the repeat distance are at most 1e100 in size, so that no vertex overflows. Rings × sides is at most about 429 million, so that indexes fit in 32 bits.
 - Positions come ring by ring in the path's order, and then the centers of the two caps.

@@ -91,7 +91,7 @@ pub fn sweep(path: [Vec3], profile: Profile, options: Options = Options {}) -> T
 
   check_input(path, options)
   is_loop = options.ends is :looped
-  runs = find_runs(path, is_loop)
+  runs = find_runs(path, is_loop, options.repeat_distance)
   needed = fewest_rings(options.ends)
   if runs.starts.size < needed { fail :too_few_points(needed) }
 

@@ -15,6 +15,7 @@ pub spec fn is_valid(path: [Vec3], options: Options) -> Bool {
     and unit(options.up) is not none
     and 1.0 <= options.miter_limit <= 1e100
     and 0.0 <= options.crease_angle <= pi
+    and 0.0 <= options.repeat_distance <= 1e100
 }
 
 pub spec fn is_true_of(
@@ -26,7 +27,8 @@ pub spec fn is_true_of(
   (scales, twists, is_loop) = (options.scales, options.twists, options.ends is :looped)
   match error {
     :too_few_points(needed) => {
-      needed == (if is_loop { 3 } else { 2 }) and find_runs(path, is_loop).starts.size < needed
+      needed == (if is_loop { 3 } else { 2 })
+        and find_runs(path, is_loop, options.repeat_distance).starts.size < needed
     }
     :bad_point(at) => path.get(at) is some(point) and not is_valid_point(point)
     :wrong_scale_count => scales.size != 0 and scales.size != path.size
@@ -36,6 +38,7 @@ pub spec fn is_true_of(
     :bad_up => unit(options.up) is none
     :bad_miter_limit => not (1.0 <= options.miter_limit <= 1e100)
     :bad_crease_angle => not (0.0 <= options.crease_angle <= pi)
+    :bad_repeat_distance => not (0.0 <= options.repeat_distance <= 1e100)
     :too_large => path.size * profile.corners.size > 429_000_000
   }
 }

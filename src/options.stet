@@ -1,7 +1,7 @@
 // What a caller can choose about a sweep, and the checks on what they pass.
 import math { pi }
 import vectors { vec3 }
-import ./geometry { Vec3, is_in_range, unit }
+import ./geometry { Vec3, is_in_range, max_magnitude, unit }
 import ./triangles { Ends }
 
 pub data Options {
@@ -34,6 +34,7 @@ pub type SweepError =
   | bad_up
   | bad_miter_limit
   | bad_crease_angle
+  | bad_repeat_distance
   | too_large
 
 SweepError is Shown {
@@ -48,6 +49,7 @@ SweepError is Shown {
       :bad_up => "the up direction has to be finite and not zero"
       :bad_miter_limit => "the miter limit isn't between 1 and 1e100"
       :bad_crease_angle => "the crease angle isn't between 0 and pi radians"
+      :bad_repeat_distance => "the repeat distance isn't between 0 and 1e100"
       :too_large => "the mesh would be too large for 32-bit indexes"
     }
   }
@@ -69,6 +71,7 @@ pub fn check_input(path: [Vec3], options: Options) fails SweepError {
   if unit(options.up) is none { fail :bad_up }
   if not (options.miter_limit >= 1.0 and is_in_range(options.miter_limit)) { fail :bad_miter_limit }
   if not (0.0 <= options.crease_angle <= pi) { fail :bad_crease_angle }
+  if not (0.0 <= options.repeat_distance <= max_magnitude) { fail :bad_repeat_distance }
 }
 
 fn is_point_in_range(point: Vec3) -> Bool {

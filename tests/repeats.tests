@@ -1,6 +1,6 @@
 // Checks points that only nearly repeat, with and without a repeat distance.
 import random
-import tubes { Ends, Options, Pinch, Profile, Vec3, sweep }
+import tubes { Ends, Options, Pinch, Profile, SweepError, Vec3, sweep }
 import vectors { vec3 }
 import ../src/shapes { path_of, point, unpaired_edges }
 import ./frames { measure_spins }
@@ -66,6 +66,37 @@ test "a pinch among near repeats has the index of the first of them" {
 
   expect sweep(path, bar(), Options { repeat_distance: 1e-6 }).pinches
     == [Pinch { index: 2, reason: :too_tight }]
+}
+
+test "a point near a loop's first takes its own repeats along, even those that aren't near" {
+  ending = [vec3(0.0, 0.0, 0.4), vec3(0.0, 0.3, 0.7)]
+  path = path_of([(0, 0, 0), (4, 0, 0), (4, 0, 4), (0, 0, 4)]) + ending
+  frames = sweep(path, bar(), Options { ends: :looped, repeat_distance: 0.5 }).frames
+  expect frames[4] == frames[0] and frames[5] == frames[0]
+}
+
+test "a loop's last point repeats its first, even if it's near the point before it too" {
+  ending = [vec3(0.0, 0.0, 0.8), vec3(0.0, 0.0, 0.6), vec3(0.0, 0.0, 0.5), vec3(0.0, 0.0, 0.5)]
+  path = path_of([(0, 0, 0), (4, 0, 0), (4, 0, 4), (0, 0, 4)]) + ending
+  frames = sweep(path, bar(), Options { ends: :looped, repeat_distance: 0.5 }).frames
+  expect frames[4..].map(frame => frame.origin.z) == [0.8, 0.8, 0.0, 0.0]
+}
+
+test "the repeat distance isn't used for scales or a profile's corners" {
+  path = path_of([(0, 0, 0), (9, 0, 0), (9, 0, 0), (18, 0, 0)])
+  options = Options { ends: :open, scales: [1.0, 1.0, 1.001, 0.001], repeat_distance: 5.0 }
+  tube = sweep(path, bar(), options)
+  expect tube.mesh.positions.size == 4 * 4
+  expect tube == sweep(path, bar(), Options { ..options, repeat_distance: 0.0 })
+}
+
+test "a repeat distance that's out of range is refused" {
+  options = Options { repeat_distance: each(-1.0, -5e-324, F64.nan(), F64.infinity(), 1.1e100) }
+  expect sweep(noisy_line(), bar(), options) fails :bad_repeat_distance
+  expect "{SweepError.bad_repeat_distance}" == "the repeat distance isn't between 0 and 1e100"
+
+  longest = [vec3(-1e100, 0.0, 0.0), vec3(1e100, 0.0, 0.0)]
+  expect sweep(longest, bar(), Options { repeat_distance: 1e100 }).mesh.positions.size == 10
 }
 
 fn random_direction(edit rng: random.Rng) -> Vec3 {
