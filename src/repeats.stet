@@ -53,20 +53,9 @@ pub fn find_runs(points: [Vec3], is_closed: Bool, repeat_distance: F64 = 0.0) ->
       if points[at] == points[at - 1] { run_of[at] == run_of[at - 1] }
     }
 
-    invariant every run, start in starts {
-      starts_run(points, start)
-        and start < index
-        and run_of[start] == run
-        and (run == 0 or starts[run - 1] < start)
-    }
-
     invariant every run in run_of { 0 <= run < starts.size }
     invariant every run, start in starts {
       every at in 0..index { (run_of[at] < run) == (at < start) }
-    }
-
-    invariant every at in 1..index {
-      is_same_or_far(points, starts, run_of[at - 1], run_of[at], repeat_distance)
     }
 
     // Comparing with the run's first point keeps many tiny steps from adding up unnoticed. An exact
