@@ -1,10 +1,11 @@
 // Checks loops that could close by a half turn either way.
 import math { pi, tau }
+import random
 import tubes { Options, Profile, Vec3 }
 import vectors { vec3 }
 import ../src/shapes { is_close, path_of, point, rotate, sample }
 import ./frames { measure_spins }
-import ./jobs { Job }
+import ./jobs { Job, random_job, tubes_per_seed }
 
 fn flat_ring() -> List<Vec3> { sample(64, a => vec3(3.0 * a.cos(), 0.0, 3.0 * a.sin())) }
 
@@ -53,4 +54,42 @@ test "a loop that's a half turn out by itself closes the positive way, unless it
   (total, turns) =
     each((0.0, 0.5), (9e-7, 0.5), (-9e-7, 0.5), (-2e-6, -0.5), (tau, 0.5), (-tau, -0.5))
   expect turns_of(twisted_loop(path, total)).is_near(turns, 1e-9)
+}
+
+test "a loop's mirror image, twisted the other way, has the mirror image of its frames" (
+  seed: u32,
+) {
+  var rng = random.new(seed)
+  mirror = vec3(-1.0, 1.0, 1.0)
+  for _ in 0..tubes_per_seed {
+    // Quarter turns often add up to a tie, at least in a flat loop.
+    var job = random_job(edit rng, :looped)
+    job.options.twists = job.path.map(_ => F64(rng.between(-6, 6)) * pi / 2.0)
+    var image = copy job
+    image.path = job.path.map(point => point * mirror)
+    image.options.twists = job.options.twists.map(twist => -twist)
+
+    frames = job.run().frames
+    for at, frame in image.run().frames {
+      expect is_close(frame.binormal, frames[at].binormal * mirror)
+    }
+  }
+}
+
+test "any loop closes by its nearest total, and a near tie goes toward no twist" (seed: u32) {
+  var rng = random.new(seed)
+  (offset, is_tie) = each((0.0, true), (9e-7, true), (1.1e-6, false))
+  for _ in 0..tubes_per_seed {
+    points = random_job(edit rng, :capped).path
+    path = points + [points[0]]
+
+    // These totals both close the loop, and the one that's asked for is about halfway between them.
+    lower = turns_of(twisted_loop(path, 0.0)) + F64(rng.between(-3, 3))
+    upper = lower + 1.0
+    is_above = rng.chance(0.5)
+    asked = (lower + 0.5) * tau + if is_above { offset } else { -offset }
+    takes_upper = if is_tie { upper.abs() < lower.abs() } else { is_above }
+    expect turns_of(twisted_loop(path, asked))
+      .is_near(if takes_upper { upper } else { lower }, 1e-9)
+  }
 }
