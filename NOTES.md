@@ -4,8 +4,9 @@
 - **Is an edge a pair of indexes?** Taken as yes. A cap or a square corner needs two normals at one position, so normals have indexes of their own, and no position is doubled for them. At a scale of 0, a ring's positions coincide but stay separate.
 - **Is every self-intersection a pinch?** Taken as no. Only neighboring points are compared, so other parts of a path can pass through each other unreported. They needn't be far apart: the turns of a tightly wound coil overlap with no pinch, and so do the legs of a hairpin that draw together again. Reporting those would take a search of the whole mesh. Faces that cross within one segment are reported, since some of them face inward.
 - **Should a step whose faces lie back to back be mended?** Taken as no. It's reported, and built as it was asked for, like any other pinch. Dropping a ring would change the caller's shape, and wouldn't help a profile that leaves out (0, 0).
-- **May a loop close on a symmetry of its profile,** such as a half turn of a ribbon? Taken as no, since the frames would jump at the seam. So there are no Möbius strips. A half turn is a tie: on a flat loop, π goes to no twist, and -π to a whole turn.
+- **May a loop close on a symmetry of its profile,** such as a half turn of a ribbon? Taken as no, since the frames would jump at the seam. So there are no Möbius strips.
 - **What does a point at a loop's end repeat, if it's within the repeat distance of both the first point and the last one that wasn't a repeat?** Taken as the first point, so it closes the loop. The choice decides that point's frame, and how its twist and scale are used.
+- **Should a half turn also be even-handed in a loop that isn't flat, and doesn't repeat its first point?** Taken as no, since its leftover isn't a half turn, and other loops were to stay as they are. If its twists end a half turn from where they began, its last segment can twist the same way for π as for -π, so the two aren't quite mirror images. Repeating the first point avoids that. The alternative is to drop `is_tied` from src/twist.stet, and always break the tie.
 - **Should a circle have a limit on its sides?** Taken as no, like the length of a path. So billions of sides run out of memory, and don't fail with a `ProfileError`. A limit would need a new case of that type.
 
 ## Rules that must always hold
@@ -22,7 +23,8 @@
 - A point repeats the last one that wasn't a repeat if they differ by at most 1e-12 of the path's largest coordinate, or are at most the repeat distance apart in a straight line. In a loop, points at the end that are that near the first point repeat it, and take their own repeats with them.
 - A profile's corners and a path's scales are compared by that 1e-12 alone, and a scale that's at most 1e-12 of the largest counts as 0.
 - Repeats share the first one's frame, twist and pinch index. The exception is the twist of a point that closes a loop, which says how far the last segment turns.
-- If a loop doesn't repeat its first point, its last segment twists toward the first angle, but no faster than its fastest other segment.
+- If a loop doesn't repeat its first point, its last segment twists toward the first angle, but no faster than its fastest other segment. If that angle is a half turn away, and so is the leftover without that segment, as on a flat ring, it twists back toward no twist.
+- If a loop's leftover twist is within 1e-6 radians of a half turn, it takes the closing total that's nearer to no twist. If the caller's total, with that last segment, is within 1e-6 of 0, it takes the positive one.
 - A path needs 2 points apart from repeats, and a loop needs 3.
 - A path that goes straight back, to within 1e-6 radians, turns about the profile's untwisted y axis, and is past any miter limit. If a path starts along `up`, the first frame is some frame at right angles to it.
 - A bend is too tight if a ring reaches its neighbor's plane, or an edge between them doesn't run forward. Just touching counts, to within 1e-6 of the segment's length. So a sharp corner needs its neighboring points to be beyond its miter, even on straight legs.

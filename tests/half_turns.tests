@@ -65,6 +65,11 @@ test "a loop's mirror image, twisted the other way, has the mirror image of its 
     // Quarter turns often add up to a tie, at least in a flat loop.
     var job = random_job(edit rng, :looped)
     job.options.twists = job.path.map(_ => F64(rng.between(-6, 6)) * pi / 2.0)
+    if job.path.last() != job.path[0] {
+      // NOTES.md asks whether the rule should cover such a loop when it isn't flat.
+      job.path = job.path.map(point => vec3(point.x, point.z * 0.5, point.z))
+    }
+
     var image = copy job
     image.path = job.path.map(point => point * mirror)
     image.options.twists = job.options.twists.map(twist => -twist)
