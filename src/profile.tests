@@ -10,6 +10,14 @@ test "a circle's corners are on the circle, at any size" {
   expect corners.all(corner => (corner / radius).length().is_near(1.0, 1e-12))
 }
 
+test "a circle may have a million sides" {
+  expect Profile.circle(1.0, 1_000_000).corners.size == 1_000_000
+}
+
+test "a circle with more sides than that is refused" {
+  expect Profile.circle(1.0, each(1_000_001, 3_000_000_000)) fails _
+}
+
 test "a rectangle is centered on the path" {
   expected = outline_of([(2.0, 1.0), (-2.0, 1.0), (-2.0, -1.0), (2.0, -1.0)])
   expect Profile.rectangle(4.0, 2.0).corners == expected
