@@ -38,6 +38,10 @@ ProfileError is Shown {
 
 // Makes a regular polygon whose corners lie on the circle, starting on the x axis.
 pub fn Profile.circle(radius: F64, sides: Int = 16) -> Profile fails ProfileError {
+  // Too many sides are refused, and not after their outline has been made.
+  claim before Profile.polygon(outline) { outline.size <= 1_000_000 }
+  claim if sides > 1_000_000 { fails }
+
   check_size(radius)
   if sides < 3 { fail :too_few_corners }
 
