@@ -7,7 +7,6 @@
 - **May a loop close on a symmetry of its profile,** such as a half turn of a ribbon? Taken as no, since the frames would jump at the seam. So there are no Möbius strips.
 - **What does a point at a loop's end repeat, if it's within the repeat distance of both the first point and the last one that wasn't a repeat?** Taken as the first point, so it closes the loop. The choice decides that point's frame, and how its twist and scale are used.
 - **Should a half turn also be even-handed in a loop that isn't flat, and doesn't repeat its first point?** Taken as no, since its leftover isn't a half turn, and other loops were to stay as they are. If its twists end a half turn from where they began, its last segment can twist the same way for π as for -π, so the two aren't quite mirror images. Repeating the first point avoids that. The alternative is to drop `is_tied` from src/twist.stet, and always break the tie.
-- **Should a circle have a limit on its sides?** Taken as no, like the length of a path. So billions of sides run out of memory, and don't fail with a `ProfileError`. A limit would need a new case of that type.
 
 ## Rules that must always hold
 1. A capped or looped tube has no holes: every edge belongs to exactly two triangles.

@@ -9,6 +9,9 @@ import ./triangles { after, before }
 // one side seldom do so exactly.
 const angle_tolerance = 1e-6
 
+// Without a limit, one number from a caller could use up all of their memory.
+const max_circle_sides = 1_000_000
+
 // The path runs through (0, 0), which needn't be inside the profile. The corners are distinct, and
 // go counterclockwise.
 pub type Profile {
@@ -23,6 +26,7 @@ pub type ProfileError =
   | too_few_corners
   | not_convex(index: Int)
   | crosses_itself
+  | too_many_sides(limit: Int)
 
 ProfileError is Shown {
   fn text(self) -> Text {
@@ -32,6 +36,7 @@ ProfileError is Shown {
       :too_few_corners => "a profile needs at least 3 distinct corners"
       :not_convex(index) => "the profile isn't convex at corner {index}"
       :crosses_itself => "the profile's outline crosses itself"
+      :too_many_sides(limit) => "a circle can have at most {limit.with_commas()} sides"
     }
   }
 }
@@ -41,9 +46,11 @@ pub fn Profile.circle(radius: F64, sides: Int = 16) -> Profile fails ProfileErro
   // Too many sides are refused, and not after their outline has been made.
   claim before Profile.polygon(outline) { outline.size <= 1_000_000 }
   claim if sides > 1_000_000 { fails }
+  claim if fails :too_many_sides(limit) { limit == 1_000_000 and sides > limit }
 
   check_size(radius)
   if sides < 3 { fail :too_few_corners }
+  if sides > max_circle_sides { fail :too_many_sides(max_circle_sides) }
 
   polygon = Profile.polygon(List.filled_by(sides, side => {
     angle = tau * F64(side) / F64(sides)

@@ -15,7 +15,9 @@ test "a circle may have a million sides" {
 }
 
 test "a circle with more sides than that is refused" {
-  expect Profile.circle(1.0, each(1_000_001, 3_000_000_000)) fails _
+  sides = each(1_000_001, 3_000_000_000, Int.max_value())
+  expect Profile.circle(1.0, sides) fails :too_many_sides(1_000_000)
+  expect "{ProfileError.too_many_sides(1_000_000)}" == "a circle can have at most 1,000,000 sides"
 }
 
 test "a rectangle is centered on the path" {
