@@ -153,6 +153,32 @@ test "a crossing is reported when the twist is slight" {
   expect tube.pinches == [Pinch { index: 0, reason: :faces_cross }]
 }
 
+test "a crossing is reported when the bend is far from too tight" {
+  path = [vec3(5.0, 0.0, 0.0), vec3(0.0, 0.0, 0.0), vec3(0.0, 0.0, 0.63)]
+  tube = sweep(path, Profile.rectangle(1.0, 0.05), Options { twists: [2.5, 2.5, 4.0] })
+  expect crosses_itself(tube.mesh, tube.mesh.triangles)
+  expect tube.pinches == [Pinch { index: 1, reason: :faces_cross }]
+}
+
+// A thin ribbon that makes nearly a quarter turn, across the inside of a bend, crosses itself in a
+// longer segment than any other shape that's been found. Its miter could use up `share` of that.
+test "crossings are reported however little of the segment the bend uses" {
+  var rng = random.new(1), least = 1.0
+  for _ in 0..1000 {
+    (share, twist) = (between(edit rng, 0.4, 1.0), between(edit rng, 1.5, 1.57))
+    first = between(edit rng, -0.9, -0.7)
+    job = Job {
+      path: [vec3(5.0, 0.0, 0.0), vec3(0.0, 0.0, 0.0), vec3(0.0, 0.0, 1.0 / share)],
+      profile: Profile.rectangle(2.0, between(edit rng, 0.001, 0.1)),
+      options: Options { scales: [1.0, 1.0, 1.0], twists: [first, first, first + twist] },
+    }
+
+    if check_segments(job) > 0 { least = min(least, share) }
+  }
+
+  expect least < 0.72
+}
+
 // Comparing every pair of these faces would take minutes.
 test "a segment with very many sides is searched in time" {
   flat = Profile.polygon(Profile.circle(1.0, 50_000).corners.map(corner => corner * vec2(1.0, 0.1)))
