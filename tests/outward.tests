@@ -179,6 +179,15 @@ test "crossings are reported however little of the segment the bend uses" {
   expect least < 0.72
 }
 
+test "a crossing is reported when only the far ring shows that its faces come near" {
+  outline = [(1.38, 0.01), (1.38, 0.04), (1.31, 0.11), (-0.1, 0.26), (-0.48, -0.15), (1.38, -0.02)]
+  blade = Profile.polygon(outline.map(((x, y)) => vec2(x, y)))
+  path = [vec3(0.0, -6.0, -6.0), vec3(0.0, 0.0, 0.0), vec3(0.0, 0.0, 2.04), vec3(-9.0, -6.0, 2.0)]
+  tube = sweep(path, blade, Options { twists: [2.5, 2.5, 4.04, 4.04] })
+  expect crosses_itself(tube.mesh, tube.mesh.triangles)
+  expect tube.pinches == [Pinch { index: 1, reason: :faces_cross }]
+}
+
 // Comparing every pair of these faces would take minutes.
 test "a segment with very many sides is searched in time" {
   flat = Profile.polygon(Profile.circle(1.0, 50_000).corners.map(corner => corner * vec2(1.0, 0.1)))
