@@ -1,10 +1,6 @@
 # Notes
 
 ## Open questions about the spec
-- **Is an edge a pair of indexes?** Taken as yes. A cap or a square corner needs two normals at one position, so normals have indexes of their own, and no position is doubled for them. At a scale of 0, a ring's positions coincide but stay separate.
-- **Is every self-intersection a pinch?** Taken as no. Only neighboring points are compared, so other parts of a path can pass through each other unreported. They needn't be far apart: the turns of a tightly wound coil overlap with no pinch, and so do the legs of a hairpin that draw together again. Reporting those would take a search of the whole mesh. Faces that cross within one segment are reported, since some of them face inward.
-- **Should a step whose faces lie back to back be mended?** Taken as no. It's reported, and built as it was asked for, like any other pinch. Dropping a ring would change the caller's shape, and wouldn't help a profile that leaves out (0, 0).
-- **May a loop close on a symmetry of its profile,** such as a half turn of a ribbon? Taken as no, since the frames would jump at the seam. So there are no Möbius strips.
 - **What does a point at a loop's end repeat, if it's within the repeat distance of both the first point and the last one that wasn't a repeat?** Taken as the first point, so it closes the loop. The choice decides that point's frame, and how its twist and scale are used.
 - **Should a half turn also be even-handed in a loop that isn't flat, and doesn't repeat its first point?** Taken as no, since its leftover isn't a half turn, and other loops were to stay as they are. If its twists end a half turn from where they began, its last segment can twist the same way for π as for -π, so the two aren't quite mirror images. Repeating the first point avoids that. The alternative is to drop `is_tied` from src/twist.stet, and always break the tie.
 
@@ -24,6 +20,7 @@
 - Repeats share the first one's frame, twist and pinch index. The exception is the twist of a point that closes a loop, which says how far the last segment turns.
 - If a loop doesn't repeat its first point, its last segment twists toward the first angle, but no faster than its fastest other segment. If that angle is a half turn away, and so is the leftover without that segment, as on a flat ring, it twists back toward no twist.
 - If a loop's leftover twist is within 1e-6 radians of a half turn, it takes the closing total that's nearer to no twist. If the caller's total, with that last segment, is within 1e-6 of 0, it takes the positive one.
+- A loop closes only on a whole turn, and not on a symmetry of its profile, since the frames would jump at the seam. So there are no Möbius strips.
 - A path needs 2 points apart from repeats, and a loop needs 3.
 - A path that goes straight back, to within 1e-6 radians, turns about the profile's untwisted y axis, and is past any miter limit. If a path starts along `up`, the first frame is some frame at right angles to it.
 - A bend is too tight if a ring reaches its neighbor's plane, or an edge between them doesn't run forward. Just touching counts, to within 1e-6 of the segment's length. So a sharp corner needs its neighboring points to be beyond its miter, even on straight legs.
@@ -35,4 +32,4 @@
 - Where two bends share the blame for a fold, both are reported, unless one has at most 1e-6 of the blame and would fit by itself. A point can have several reasons, and pinches come in the path's order.
 - A profile may go either way around, have points along a side, and leave out (0, 0). A dent of up to 1e-6 radians is accepted. A faulty outline is refused for its first corner that doubles back, or turns against the way that its area goes around.
 - Coordinates, scales, twists, the miter limit and the repeat distance are at most 1e100 in size, so that no vertex overflows. Rings × sides is at most about 429 million, so that indexes fit in 32 bits.
-- Positions come ring by ring in the path's order, and then the centers of the two caps.
+- Positions come ring by ring in the path's order, and then the centers of the two caps. At a scale of 0, a ring's positions coincide but stay separate.
