@@ -92,7 +92,8 @@ pub fn find_runs(points: [Vec3], is_closed: Bool, repeat_distance: F64 = 0.0) ->
     end = starts.pop() else panic("there are runs")
   }
 
-  // The last run that's left can still end in points that are near the first.
+  // The last run that's left can still end in points that are near the first. As above, exact
+  // repeats are kept together by a test of their own.
   if is_closed and starts.size > 1 {
     spec popped = end
     for index in reverse starts[starts.size - 1] + 1..end {
