@@ -1,8 +1,8 @@
 # Notes
 
 ## Open questions about the spec
-- **What does a point at a loop's end repeat, if it's within the repeat distance of both the first point and the last one that wasn't a repeat?** Taken as the first point, so it closes the loop. The choice decides that point's frame, and how its twist and scale are used.
-- **Should a half turn also be even-handed in a loop that isn't flat, and doesn't repeat its first point?** Taken as no, since its leftover isn't a half turn, and other loops were to stay as they are. If its twists end a half turn from where they began, its last segment can twist the same way for π as for -π, so the two aren't quite mirror images. Repeating the first point avoids that. The alternative is to drop `is_tied` from src/twist.stet, and always break the tie.
+- **Can a slight corner, whose arc is a single bend, have pieces that are too short?** Taken as no, since pieces join bends and it has only one. So it keeps its radius however small that is. The alternative reports a cut radius at nearly straight points of a path that's far from the origin.
+- **Should mirror images match when a loop is a half turn out by itself, and my total twist is 0?** Taken as no: both still close the positive way, as they did. That total includes a last segment that has twisted all the way back from a half turn.
 
 ## Rules that must always hold
 1. A capped or looped tube has no holes: every edge belongs to exactly two triangles.
@@ -13,12 +13,15 @@
 6. Where nothing is reported, the mesh faces outward, and no normal is behind its triangle.
 7. I get a mesh of finite numbers and valid indexes, or a failure that says what's wrong with my input.
 8. Points that repeat within my repeat distance give the same mesh as exact repeats would. Rules 1, 3 and 4 hold whatever that distance is.
+9. Every corner gets the radius that I asked for, to within a millionth of it, or is reported by its index in my path.
+10. Rounding never moves a tube's ends, or takes what's left of a segment off its line.
+11. Rules 1, 3 and 4 hold with any bend radii.
 
 ## Other rules
-- A point repeats the last one that wasn't a repeat if they differ by at most 1e-12 of the path's largest coordinate, or are at most the repeat distance apart in a straight line. In a loop, points at the end that are that near the first point repeat it, and take their own repeats with them.
+- A point repeats the last one that wasn't a repeat if they differ by at most 1e-12 of the path's largest coordinate, or are at most the repeat distance apart in a straight line. In a loop, points at the end that are that near the first point repeat it, even if they're as near to the point before them, and take their own repeats with them.
 - A profile's corners and a path's scales are compared by that 1e-12 alone, and a scale that's at most 1e-12 of the largest counts as 0.
-- Repeats share the first one's frame, twist and pinch index. The exception is the twist of a point that closes a loop, which says how far the last segment turns.
-- If a loop doesn't repeat its first point, its last segment twists toward the first angle, but no faster than its fastest other segment. If that angle is a half turn away, and so is the leftover without that segment, as on a flat ring, it twists back toward no twist.
+- Repeats share the first one's frame, twist, bend radius and pinch index. The exception is the twist of a point that closes a loop, which says how far the last segment turns.
+- If a loop doesn't repeat its first point, its last segment twists toward the first angle, but no faster than its fastest other segment. If that angle is a half turn away, it twists back toward no twist.
 - If a loop's leftover twist is within 1e-6 radians of a half turn, it takes the closing total that's nearer to no twist. If the caller's total, with that last segment, is within 1e-6 of 0, it takes the positive one.
 - A loop closes only on a whole turn, and not on a symmetry of its profile, since the frames would jump at the seam. So there are no Möbius strips.
 - A path needs 2 points apart from repeats, and a loop needs 3.
@@ -29,7 +32,14 @@
 - A segment's twist includes its share of a loop's leftover, and may pass a quarter turn by 1e-6 of that before it's reported.
 - A tube of one segment with a scale of 0 at both ends is reported as having no width at point 0.
 - Crossing faces aren't reported for a segment that's over-twisted, or has a bend that's too tight or too sharp.
-- Where two bends share the blame for a fold, both are reported, unless one has at most 1e-6 of the blame and would fit by itself. A point can have several reasons, and pinches come in the path's order.
+- Where two bends share the blame for a fold, both are reported, unless one has at most 1e-6 of the blame and would fit by itself. A point can have several reasons, each at most once, and pinches come in the path's order.
 - A profile may go either way around, have points along a side, and leave out (0, 0). A dent of up to 1e-6 radians is accepted. A faulty outline is refused for its first corner that doubles back, or turns against the way that its area goes around.
-- Coordinates, scales, twists, the miter limit and the repeat distance are at most 1e100 in size, so that no vertex overflows. Rings × sides is at most about 429 million, so that indexes fit in 32 bits.
-- Positions come ring by ring in the path's order, and then the centers of the two caps. At a scale of 0, a ring's positions coincide but stay separate.
+- Coordinates, scales, twists, bend radii, the miter limit and the repeat distance are at most 1e100 in size, so that no vertex overflows. Rings × sides is at most about 429 million, so that indexes fit in 32 bits. That counts the rings of arcs, and is checked before they're made.
+- Positions come ring by ring in the path's order, from the first frame on, and then the centers of the two caps. At a scale of 0, a ring's positions coincide but stay separate.
+- Repeats are found before corners are rounded, so an arc's bends can be nearer together than the repeat distance, and so can two rounded corners' frames.
+- A corner is a point that turns by more than 1e-6 radians, and doesn't go straight back. A loop's first point can be one.
+- A corner's arc touches both of its segments, and needs radius × tan(turn / 2) of each. It may use half of a segment or, if it's more, all that the other end doesn't ask for. If it needs more, it takes the largest radius that fits both.
+- An arc is made of equal mitered bends, joined by straight pieces whose middles touch it. Their number is the least odd one for which none turns more than the arc step, to within a millionth of it. The rules for bends apply to each.
+- An arc takes a radius of 0 if its pieces would be shorter than 1e-10 of the path's largest coordinate. That leaves out repeats, for rule 8. For rule 7, so does one whose pieces would be under 2.2e-308, where floats lose their precision.
+- A rounded corner's frame, scale, twist and any step are at its middle bend. From one frame to the next, scale and twist change evenly with length along the rounded path, and a loop's rules for twist take that stretch for a segment.
+- Over-twisting and crossing faces are judged from ring to ring, and have the index of the frame before. Any other pinch in an arc has its corner's index.
