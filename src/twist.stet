@@ -28,7 +28,7 @@ pub fn apply_twist(edit joints: [Joint], twists: [F64], is_loop: Bool, closing: 
     mismatch = loop_mismatch(joints[last], joints[0])
     joints[last].twist = match closing {
       some(index) => twists[index] - last_angle
-      none => closing_twist(joints, last_angle - first_angle, mismatch)
+      none => closing_twist(joints, last_angle - first_angle)
     }
 
     unclosed = (last_angle - first_angle) + joints[last].twist
@@ -49,17 +49,14 @@ pub fn apply_twist(edit joints: [Joint], twists: [F64], is_loop: Bool, closing: 
 // Chooses the twist of a loop's last segment, when the caller gave no angle for its end. It heads
 // for the first point's angle, so that a twist that already closes is left as it is. But it goes no
 // faster than the other segments do, so that one that doesn't close isn't undone all at once.
-fn closing_twist(joints: [Joint], total: F64, mismatch: F64) -> F64 {
+fn closing_twist(joints: [Joint], total: F64) -> F64 {
   last = joints.size - 1
   var limit = 0.0
   for joint in joints[..last] {
     limit = max(limit, joint.twist.abs() * (joints[last].length / joint.length))
   }
 
-  // If the leftover so far is a half turn, this segment mustn't tip it away from no twist.
-  gap = shortest_turn(-total)
-  is_tied = is_half_turn(shortest_turn(-mismatch - total))
-  (if is_tied { break_tie(gap, total) } else { gap }).clamp(-limit, limit)
+  break_tie(shortest_turn(-total), total).clamp(-limit, limit)
 }
 
 // Returns the angle from -π to π that differs from this one by whole turns.

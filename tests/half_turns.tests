@@ -56,19 +56,22 @@ test "a loop that's a half turn out by itself closes the positive way, unless it
   expect turns_of(twisted_loop(path, total)).is_near(turns, 1e-9)
 }
 
+test "a loop that isn't flat twists back from a half turn, whichever its sign" {
+  sign = each(1.0, -1.0)
+  path = path_of([(0, 0, 0), (4, 0, 0), (4, 0, 4), (0, 2, 4), (-1, 0, 2)])
+  frames = twisted_loop(path.map(point => point * vec3(1.0, 1.0, sign)), sign * pi).run().frames
+  expect (frames[4].binormal - vec3(0.8414, 0.5164, -0.1591 * sign)).length() < 1e-4
+}
+
 test "a loop's mirror image, twisted the other way, has the mirror image of its frames" (
   seed: u32,
 ) {
   var rng = random.new(seed)
   mirror = vec3(-1.0, 1.0, 1.0)
   for _ in 0..tubes_per_seed {
-    // Quarter turns often add up to a tie, at least in a flat loop.
+    // Quarter turns often add up to a tie.
     var job = random_job(edit rng, :looped)
     job.options.twists = job.path.map(_ => F64(rng.between(-6, 6)) * pi / 2.0)
-    if job.path.last() != job.path[0] {
-      // NOTES.md asks whether the rule should cover such a loop when it isn't flat.
-      job.path = job.path.map(point => vec3(point.x, point.z * 0.5, point.z))
-    }
 
     var image = copy job
     image.path = job.path.map(point => point * mirror)
