@@ -31,3 +31,8 @@ pub fn Corner.setback(self) -> F64 {
 }
 
 pub fn Corner.turn(self) -> F64 { 2.0 * @setback().atan() }
+
+// The same corner, taken the other way.
+pub fn Corner.reversed(self) -> Corner {
+  Corner { point: @point, incoming: -@outgoing, outgoing: -@incoming }
+}
