@@ -2,6 +2,7 @@
 
 pub module
 
+import ./src/arcs { Arc }
 import ./src/edges { indexes_below, is_watertight }
 import ./src/geometry { distance }
 import ./src/input_rules { is_true_of, is_valid }
@@ -12,6 +13,7 @@ import ./src/pinches { find_pinches }
 import ./src/profile as profiles
 import ./src/repeats { find_runs, starts_run }
 import ./src/rings { list_rings }
+import ./src/route { round_corners }
 import ./src/spine { trace_joints }
 import ./src/surface { build_mesh, max_ring_vertices }
 import ./src/triangles { fewest_rings }
@@ -99,11 +101,13 @@ pub fn sweep(path: [Vec3], profile: Profile, options: Options = Options {}) -> T
   rings = list_rings(runs.run_of, scales, is_loop)
   if rings.size > max_ring_vertices / profile.corners.size { fail :too_large }
 
-  var joints = trace_joints(path, runs, is_loop, options.up)
+  route = round_corners(path, runs.starts, is_loop, List.filled(runs.starts.size, Arc {}))
+  stretches = route.stretches
+  var joints = trace_joints(route.points, is_loop, options.up)
   twists = if options.twists.is_empty() { List.filled(path.size, 0.0) } else { options.twists }
-  apply_twist(edit joints, twists, is_loop, runs.closing)
+  apply_twist(edit joints, stretches, twists, is_loop, runs.closing)
   miters = joints.map(joint => miter_at(joint, options.miter_limit))
   mesh = build_mesh(rings, joints, miters, profile, options)
-  pinches = find_pinches(mesh, rings, joints, miters, profile.corners, options.ends)
-  Tube { mesh, frames: runs.run_of.map(run => joints[run].frame), pinches }
+  pinches = find_pinches(mesh, rings, joints, miters, stretches, profile.corners, options.ends)
+  Tube { mesh, frames: runs.run_of.map(run => joints[stretches[run].start].frame), pinches }
 }

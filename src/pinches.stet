@@ -7,6 +7,7 @@ import ./mesh { Mesh }
 import ./miter { Miter }
 import ./profile { side_direction }
 import ./rings { Ring }
+import ./route { Stretch }
 import ./spine { Joint }
 import ./triangles { Ends, after, band_count, before }
 
@@ -57,14 +58,15 @@ pub fn find_pinches(
   rings: [Ring],
   joints: [Joint],
   miters: [Miter],
+  stretches: [Stretch],
   corners: [Vec2],
   ends: Ends,
 ) -> List<Pinch> {
   claim every pinch in result {
-    any joint in joints { joint.index == pinch.index }
+    any stretch in stretches { stretch.index == pinch.index }
   }
 
-  claim if every at in 1..joints.size { joints[at - 1].index < joints[at].index } {
+  claim if every at in 1..stretches.size { stretches[at - 1].index < stretches[at].index } {
     every at in 1..result.size { result[at - 1].index <= result[at].index }
   }
 
@@ -72,19 +74,31 @@ pub fn find_pinches(
   has_folded_step = find_folded_steps(rings, joints.size, corners, ends)
   has_no_width = find_zero_widths(rings, joints.size, ends)
   has_crossing = find_crossings(mesh, rings, joints, miters, corners, ends, is_tight)
+  is_sharp = miters.map(miter => miter.is_cut_short)
 
   var pinches = List<Pinch>()
-  for at, joint in joints {
-    index = joint.index
-    if is_tight[at] { pinches.push(Pinch { index, reason: :too_tight }) }
-    if miters[at].is_cut_short { pinches.push(Pinch { index, reason: :too_sharp }) }
-    if is_over_twisted(joint) { pinches.push(Pinch { index, reason: :over_twisted }) }
-    if has_no_width[at] { pinches.push(Pinch { index, reason: :no_width }) }
-    if has_folded_step[at] { pinches.push(Pinch { index, reason: :folded_step }) }
-    if has_crossing[at] { pinches.push(Pinch { index, reason: :faces_cross }) }
+  for stretch in stretches {
+    (index, start, end) = (stretch.index, stretch.start, stretch.end)
+    if any_in_arc(is_tight, stretch) { pinches.push(Pinch { index, reason: :too_tight }) }
+    if any_in_arc(is_sharp, stretch) { pinches.push(Pinch { index, reason: :too_sharp }) }
+    if joints[start..end].any(is_over_twisted) {
+      pinches.push(Pinch { index, reason: :over_twisted })
+    }
+
+    if any_in_arc(has_no_width, stretch) { pinches.push(Pinch { index, reason: :no_width }) }
+    if has_folded_step[start] { pinches.push(Pinch { index, reason: :folded_step }) }
+    if has_crossing[start..end].has(true) { pinches.push(Pinch { index, reason: :faces_cross }) }
   }
 
   pinches
+}
+
+// Takes a flag for each joint, and looks at the bends on both sides of the stretch's frame. Those
+// before a loop's first frame are at the end.
+fn any_in_arc(flags: [Bool], stretch: Stretch) -> Bool {
+  (start, side_bends) = (stretch.start, stretch.arc.side_bends)
+  earlier = if start == 0 { flags } else { flags[..start] }
+  earlier.last_items(side_bends).has(true) or flags[start..][..side_bends + 1].has(true)
 }
 
 fn is_over_twisted(joint: Joint) -> Bool {

@@ -2,6 +2,7 @@
 import ./arcs { Arc }
 import ./corners { Corner, corner_at }
 import ./geometry { Vec3, unit }
+import ./spine { Joint }
 import ./triangles { after }
 
 // The part of a route from one of the caller's frames up to the next.
@@ -13,6 +14,11 @@ pub data Stretch {
   // The stretch has the route's points from `start` up to, but not including, `end`.
   start: Int,
   end: Int,
+}
+
+// Takes the joints of the whole route.
+pub fn Stretch.length(self, joints: [Joint]) -> F64 {
+  joints[@start..@end].sum(joint => joint.length)
 }
 
 // There's a stretch for each point of the path that isn't a repeat.

@@ -1,6 +1,5 @@
-// The center line of a tube: the path without its repeats, and the frame that's carried along it.
+// The center line of a tube: its route, and the frame that's carried along that.
 import ./geometry { Vec3, distance, unit }
-import ./repeats { Runs }
 
 // A turn that's within this many radians of a half turn goes straight back, since rounding would
 // decide which side it turned toward.
@@ -21,10 +20,8 @@ pub data Frame {
   binormal: Vec3,
 }
 
-// A distinct point of the path. At an open end, `incoming` and `outgoing` are the same.
+// A point of the route. At an open end, `incoming` and `outgoing` are the same.
 pub data Joint {
-  // The first index in the path of this point.
-  index: Int,
   incoming: Vec3,
   outgoing: Vec3,
   // The length of the segment that starts here, which is 0 at the end of an open path.
@@ -47,18 +44,16 @@ pub fn loop_mismatch(last: Joint, first: Joint) -> F64 {
   arriving.dot(first.frame.binormal).atan2(arriving.dot(first.frame.normal))
 }
 
-// Returns a joint for each run, with frames that don't spin about the path.
-pub fn trace_joints(path: [Vec3], runs: Runs, is_loop: Bool, up: Vec3) -> List<Joint> {
-  require runs.starts.size >= 2
+// Returns a joint for each point of a route, with frames that don't spin about it.
+pub fn trace_joints(points: [Vec3], is_loop: Bool, up: Vec3) -> List<Joint> {
+  require points.size >= 2
 
-  claim result.size == runs.starts.size and every at, joint in result {
-    joint.index == runs.starts[at] and identical(joint.frame.origin, path[joint.index])
-  }
+  claim result.size == points.size
+    and every at, joint in result { identical(joint.frame.origin, points[at]) }
 
-  points = runs.starts.map(index => path[index])
   segment_count = if is_loop { points.size } else { points.size - 1 }
   directions = List.filled_by(segment_count, at => {
-    unit(points[(at + 1) % points.size] - points[at]) else panic("neighboring runs differ")
+    unit(points[(at + 1) % points.size] - points[at]) else panic("neighboring points differ")
   })
 
   var incoming = directions[if is_loop { segment_count - 1 } else { 0 }]
@@ -75,7 +70,7 @@ pub fn trace_joints(path: [Vec3], runs: Runs, is_loop: Bool, up: Vec3) -> List<J
     // A path that goes straight back turns about the profile's y axis, and so stays upright.
     tangent = bisector(incoming, outgoing) else normal
     frame = frame_of(origin, tangent, carry(normal, incoming, tangent))
-    joints.push(Joint { index: runs.starts[at], incoming, outgoing, length, frame })
+    joints.push(Joint { incoming, outgoing, length, frame })
     normal = carry(frame.normal, tangent, outgoing)
     incoming = outgoing
   }

@@ -4,7 +4,7 @@ import ./repeats { find_runs }
 import ./shapes { GridPoint, grid_path, is_close, path_of, point, sample, spin_after }
 
 fn joints_of(path: [Vec3], is_loop: Bool = false) -> List<Joint> {
-  trace_joints(path, find_runs(path, is_loop), is_loop, point(0, 1, 0))
+  trace_joints(find_runs(path, is_loop).starts.map(index => path[index]), is_loop, point(0, 1, 0))
 }
 
 fn is_orthonormal(frame: Frame) -> Bool {

@@ -1,5 +1,6 @@
 // Spins the frames about the path, to follow the caller's twist and to close a loop.
 import math { pi, tau }
+import ./route { Stretch }
 import ./spine { Joint, loop_mismatch, spun }
 
 // Angles this near to a half turn, or to no twist, are taken for it where rounding would otherwise
@@ -8,52 +9,72 @@ const tie_tolerance = 1e-6
 
 // `twists` has an angle for each point of the path, and `closing` is the index of the point that
 // repeats a loop's first, if one does.
-pub fn apply_twist(edit joints: [Joint], twists: [F64], is_loop: Bool, closing: Int?) {
-  require joints.size >= 2
+pub fn apply_twist(
+  edit joints: [Joint],
+  stretches: [Stretch],
+  twists: [F64],
+  is_loop: Bool,
+  closing: Int?,
+) {
+  require stretches.size >= 2
 
-  claim every at, joint in joints {
-    joint.index == (old joints)[at].index
-      and identical(joint.frame.origin, (old joints)[at].frame.origin)
-  }
+  claim every at, joint in joints { identical(joint.frame.origin, (old joints)[at].frame.origin) }
 
-  last = joints.size - 1
+  // How far each stretch is asked to turn.
+  last = stretches.size - 1
+  var turns = List.filled(stretches.size, 0.0)
   for at in 0..last {
-    joints[at].twist = twists[joints[at + 1].index] - twists[joints[at].index]
+    turns[at] = twists[stretches[at + 1].index] - twists[stretches[at].index]
   }
+
+  lengths = stretches.map(stretch => stretch.length(joints))
 
   // This is the leftover twist for the whole loop, which each segment has a share of.
   var leftover = 0.0
   if is_loop {
-    (first_angle, last_angle) = (twists[0], twists[joints[last].index])
-    mismatch = loop_mismatch(joints[last], joints[0])
-    joints[last].twist = match closing {
+    (first_angle, last_angle) = (twists[0], twists[stretches[last].index])
+    mismatch = loop_mismatch(joints[joints.size - 1], joints[0])
+    turns[last] = match closing {
       some(index) => twists[index] - last_angle
-      none => closing_twist(joints, last_angle - first_angle)
+      none => closing_twist(turns, lengths, last_angle - first_angle)
     }
 
-    unclosed = (last_angle - first_angle) + joints[last].twist
+    unclosed = (last_angle - first_angle) + turns[last]
     leftover = break_tie(shortest_turn(-mismatch - unclosed), unclosed)
   }
 
   total_length = joints.sum(joint => joint.length)
   var spread = 0.0
-  for edit joint in joints {
-    // Adding the two angles would round the spread away, if the caller's is very large.
-    joint.frame = spun(spun(joint.frame, twists[joint.index]), spread)
-    share = leftover * (joint.length / total_length)
-    joint.twist += share
-    spread += share
+  for at, stretch in stretches {
+    var turned = 0.0
+    for position in stretch.start..stretch.end {
+      // Adding the angles would round the spread away, if the caller's is very large.
+      edit joint = joints[position]
+      joint.frame = spun(spun(joint.frame, twists[stretch.index]), spread + turned)
+
+      // The end of an open path has no length, and nothing to turn.
+      asked = if at == last and not is_loop {
+        0.0
+      } else {
+        turns[at] * (joint.length / lengths[at])
+      }
+
+      share = leftover * (joint.length / total_length)
+      joint.twist = asked + share
+      turned += asked
+      spread += share
+    }
   }
 }
 
-// Chooses the twist of a loop's last segment, when the caller gave no angle for its end. It heads
+// Chooses the twist of a loop's last stretch, when the caller gave no angle for its end. It heads
 // for the first point's angle, so that a twist that already closes is left as it is. But it goes no
-// faster than the other segments do, so that one that doesn't close isn't undone all at once.
-fn closing_twist(joints: [Joint], total: F64) -> F64 {
-  last = joints.size - 1
+// faster than the other stretches do, so that one that doesn't close isn't undone all at once.
+fn closing_twist(turns: [F64], lengths: [F64], total: F64) -> F64 {
+  last = turns.size - 1
   var limit = 0.0
-  for joint in joints[..last] {
-    limit = max(limit, joint.twist.abs() * (joints[last].length / joint.length))
+  for at in 0..last {
+    limit = max(limit, turns[at].abs() * (lengths[last] / lengths[at]))
   }
 
   break_tie(shortest_turn(-total), total).clamp(-limit, limit)

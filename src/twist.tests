@@ -1,17 +1,22 @@
+import ./arcs { fit_arcs }
 import ./geometry { Vec3 }
 import ./repeats { find_runs }
+import ./route { round_corners }
 import ./shapes { GridPoint, circle, grid_path, is_close, path_of, point, spin_after, trefoil }
 import ./spine { trace_joints }
 
-fn twisted(path: [Vec3], is_loop: Bool, twist_at: fn(F64) -> F64) -> List<Joint> {
+fn twisted(
+  path: [Vec3],
+  is_loop: Bool,
+  twist_at: fn(F64) -> F64,
+  radius: F64 = 0.0,
+) -> List<Joint> {
   runs = find_runs(path, is_loop)
-  var joints = trace_joints(path, runs, is_loop, point(0, 1, 0))
-  apply_twist(
-    edit joints,
-    List.filled_by(path.size, at => twist_at(F64(at))),
-    is_loop,
-    runs.closing,
-  )
+  arcs = fit_arcs(path, runs.starts, is_loop, [radius], 0.1)
+  route = round_corners(path, runs.starts, is_loop, arcs)
+  var joints = trace_joints(route.points, is_loop, point(0, 1, 0))
+  twists = List.filled_by(path.size, at => twist_at(F64(at)))
+  apply_twist(edit joints, route.stretches, twists, is_loop, runs.closing)
   joints
 }
 
@@ -72,4 +77,12 @@ test "a twist that doesn't close goes to the nearest whole turn, with no jump at
   spins = spins_of(twisted(circle(2.0, 100), true, at => at * total / 100.0))
   expect spins.sum().is_near(turns * tau, 1e-9)
   expect spins.all(spin => spin.abs() < 0.15)
+}
+
+test "a twist is spread by length through a loop's arcs, and on around its last stretch" {
+  joints = twisted(circle(2.0, 5), true, at => at * tau / 5.0, 0.7)
+  expect joints.size == 5 * 13
+    and spins_evenly(joints)
+    and spins_of(joints).sum().is_near(tau, 1e-9)
+  for at, joint in joints { expect joint.twist.is_near(spin_after(joints, at), 1e-9) }
 }
