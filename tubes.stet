@@ -2,7 +2,7 @@
 
 pub module
 
-import ./src/arcs { Arc }
+import ./src/arcs { fit_arcs }
 import ./src/edges { indexes_below, is_watertight }
 import ./src/geometry { distance }
 import ./src/input_rules { is_true_of, is_valid }
@@ -12,8 +12,8 @@ import ./src/options as sweep_options { check_input }
 import ./src/pinches { find_pinches }
 import ./src/profile as profiles
 import ./src/repeats { find_runs, starts_run }
-import ./src/rings { list_rings }
-import ./src/route { round_corners }
+import ./src/rings { add_arc_rings, list_rings }
+import ./src/route { count_added_bends, round_corners }
 import ./src/spine { trace_joints }
 import ./src/surface { build_mesh, max_ring_vertices }
 import ./src/triangles { fewest_rings }
@@ -39,11 +39,14 @@ pub type PinchReason = pinches.PinchReason
 
 pub data Tube {
   mesh: Mesh,
-  // A frame for each point of the path, with its twist included.
+  // A frame for each point of the path, with its twist included. A rounded corner's is at the
+  // middle bend of its arc.
   frames: List<Frame>,
-  // The places where the tube folds into itself or narrows, in the path's order. The mesh is built
-  // all the same.
+  // The places where the tube folds into itself, narrows or has a radius cut, in the path's order.
+  // The mesh is built all the same.
   pinches: List<Pinch>,
+  // The radius that each point of the path got, or 0 where there's no corner.
+  bend_radii: List<F64>,
 }
 
 // Sweeps the profile along the path.
@@ -73,20 +76,30 @@ pub fn sweep(path: [Vec3], profile: Profile, options: Options = Options {}) -> T
     }
   }
 
-  // Noise never makes a segment: neighboring frames are one, or are beyond the repeat distance.
+  // Nothing is rounded without radii, so the next two claims then cover every point.
+  claim if succeeds {
+    result.bend_radii.size == path.size
+      and (options.bend_radii.size > 0 or every radius in result.bend_radii { radius == 0.0 })
+  }
+
+  // Noise never makes a segment: neighboring frames are one, or are beyond the repeat distance,
+  // unless an arc has moved them.
   claim if succeeds {
     every at in 1..path.size {
       (last, next) = (result.frames[at - 1], result.frames[at])
-      identical(last, next) or not (distance(last.origin, next.origin) <= options.repeat_distance)
+      if result.bend_radii[at - 1] == 0.0 and result.bend_radii[at] == 0.0 {
+        identical(last, next) or not (distance(last.origin, next.origin) <= options.repeat_distance)
+      }
     }
   }
 
   // A pinch names a point of the caller's path that's the first of its repeats, and so where a
-  // frame is. They come in the path's order.
+  // frame is, unless it's rounded. They come in the path's order.
   claim if succeeds {
     every at, pinch in result.pinches {
       starts_run(path, pinch.index)
-        and identical(result.frames[pinch.index].origin, path[pinch.index])
+        and (result.bend_radii[pinch.index] != 0.0
+          or identical(result.frames[pinch.index].origin, path[pinch.index]))
         and (at == 0 or result.pinches[at - 1].index <= pinch.index)
     }
   }
@@ -98,16 +111,24 @@ pub fn sweep(path: [Vec3], profile: Profile, options: Options = Options {}) -> T
   if runs.starts.size < needed { fail :too_few_points(needed) }
 
   scales = if options.scales.is_empty() { List.filled(path.size, 1.0) } else { options.scales }
-  rings = list_rings(runs.run_of, scales, is_loop)
-  if rings.size > max_ring_vertices / profile.corners.size { fail :too_large }
+  frame_rings = list_rings(runs.run_of, scales, is_loop)
+  arcs = fit_arcs(path, runs.starts, is_loop, options.bend_radii, options.arc_step)
+  ring_count = frame_rings.size + count_added_bends(arcs)
+  if ring_count > max_ring_vertices / profile.corners.size { fail :too_large }
 
-  route = round_corners(path, runs.starts, is_loop, List.filled(runs.starts.size, Arc {}))
+  route = round_corners(path, runs.starts, is_loop, arcs)
   stretches = route.stretches
   var joints = trace_joints(route.points, is_loop, options.up)
   twists = if options.twists.is_empty() { List.filled(path.size, 0.0) } else { options.twists }
   apply_twist(edit joints, stretches, twists, is_loop, runs.closing)
   miters = joints.map(joint => miter_at(joint, options.miter_limit))
+  rings = add_arc_rings(frame_rings, stretches, joints, scales)
   mesh = build_mesh(rings, joints, miters, profile, options)
   pinches = find_pinches(mesh, rings, joints, miters, stretches, profile.corners, options.ends)
-  Tube { mesh, frames: runs.run_of.map(run => joints[stretches[run].start].frame), pinches }
+  Tube {
+    mesh,
+    frames: runs.run_of.map(run => joints[stretches[run].start].frame),
+    pinches,
+    bend_radii: runs.run_of.map(run => arcs[run].radius),
+  }
 }

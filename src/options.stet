@@ -4,6 +4,8 @@ import vectors { vec3 }
 import ./geometry { Vec3, is_in_range, max_magnitude, unit }
 import ./triangles { Ends }
 
+const min_arc_step = 0.001
+
 pub data Options {
   // A looped path runs on from its last point to its first, which it may repeat at the end.
   ends: Ends = :capped,
@@ -22,6 +24,11 @@ pub data Options {
   // A point that's at most this far from the last one that wasn't a repeat counts as repeating it.
   // It's in the path's units. Set it above the path's noise, which would otherwise make real bends.
   repeat_distance: F64 = 0.0,
+  // The radius that corners are rounded to, measured to the path. Give none, one for all of the
+  // points, or one for each. A radius of 0 leaves a corner sharp.
+  bend_radii: List<F64> = [],
+  // The most that each bend of a rounded corner may turn, in radians.
+  arc_step: F64 = 10.0 * pi / 180.0,
 }
 
 pub type SweepError =
@@ -36,6 +43,9 @@ pub type SweepError =
   | bad_crease_angle
   | bad_repeat_distance
   | too_large
+  | wrong_bend_radius_count
+  | bad_bend_radius(index: Int)
+  | bad_arc_step
 
 SweepError is Shown {
   fn text(self) -> Text {
@@ -51,6 +61,10 @@ SweepError is Shown {
       :bad_crease_angle => "the crease angle isn't between 0 and pi radians"
       :bad_repeat_distance => "the repeat distance isn't between 0 and 1e100"
       :too_large => "the mesh would be too large for 32-bit indexes"
+      :wrong_bend_radius_count =>
+        "there has to be one bend radius, one for each point, or none at all"
+      :bad_bend_radius(index) => "bend radius {index} isn't between 0 and 1e100"
+      :bad_arc_step => "the arc step isn't between 0.001 and pi radians"
     }
   }
 }
@@ -72,6 +86,14 @@ pub fn check_input(path: [Vec3], options: Options) fails SweepError {
   if not (options.miter_limit >= 1.0 and is_in_range(options.miter_limit)) { fail :bad_miter_limit }
   if not (0.0 <= options.crease_angle <= pi) { fail :bad_crease_angle }
   if not (0.0 <= options.repeat_distance <= max_magnitude) { fail :bad_repeat_distance }
+
+  radii = options.bend_radii
+  if radii.size > 1 and radii.size != path.size { fail :wrong_bend_radius_count }
+  if radii.find_where(radius => radius < 0.0 or not is_in_range(radius)) is some(at) {
+    fail :bad_bend_radius(at)
+  }
+
+  if not (min_arc_step <= options.arc_step <= pi) { fail :bad_arc_step }
 }
 
 fn is_point_in_range(point: Vec3) -> Bool {

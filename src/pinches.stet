@@ -39,6 +39,8 @@ pub type PinchReason =
   | folded_step
   // The twist between this point and the next is too much for the bends there, so faces cross.
   | faces_cross
+  // This corner's arc got a smaller radius than was asked for.
+  | radius_cut
 
 Pinch is Shown {
   fn text(self) -> Text {
@@ -49,6 +51,7 @@ Pinch is Shown {
       :no_width => "the tube has no width at point {@index}"
       :folded_step => "the step at point {@index} folds back on itself"
       :faces_cross => "the twist after point {@index} makes the tube's faces cross beside a bend"
+      :radius_cut => "the corner at point {@index} has less than its bend radius"
     }
   }
 }
@@ -88,6 +91,7 @@ pub fn find_pinches(
     if any_in_arc(has_no_width, stretch) { pinches.push(Pinch { index, reason: :no_width }) }
     if has_folded_step[start] { pinches.push(Pinch { index, reason: :folded_step }) }
     if has_crossing[start..end].has(true) { pinches.push(Pinch { index, reason: :faces_cross }) }
+    if stretch.arc.is_cut { pinches.push(Pinch { index, reason: :radius_cut }) }
   }
 
   pinches

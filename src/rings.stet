@@ -1,19 +1,21 @@
 // Decides which rings of vertices a tube has.
 import ./geometry { Vec2, Vec3, rounding_share }
 import ./miter { Axes, Miter, mitered_axes }
+import ./route { Stretch }
 import ./spine { Frame, Joint }
+import ./triangles { after }
 
 // A joint has one ring, and another each time that a repeat of its point changes the scale. The
 // band between two rings of one joint is a flat step.
 pub data Ring { joint: Int, scale: F64 }
 
-// Takes the joint and the scale for each point of the path. A scale that misses 0 only by rounding
-// is made 0, so that later code can tell a tip by an exact comparison.
-pub fn list_rings(joint_of: [Int], scales: [F64], is_loop: Bool) -> List<Ring> {
-  tolerance = (scales.max() else 0.0) * rounding_share
+// Takes the run and the scale for each point of the path, and returns the rings that the tube would
+// have with no arcs, where each run is a joint.
+pub fn list_rings(run_of: [Int], scales: [F64], is_loop: Bool) -> List<Ring> {
+  tolerance = tolerance_of(scales)
   var rings = List<Ring>()
-  for index, joint in joint_of {
-    ring = Ring { joint, scale: if scales[index] > tolerance { scales[index] } else { 0.0 } }
+  for index, joint in run_of {
+    ring = ring_at(joint, scales[index], tolerance)
     if not (rings.last() is some(last) and is_repeat(ring, last, tolerance)) { rings.push(ring) }
   }
 
@@ -22,6 +24,43 @@ pub fn list_rings(joint_of: [Int], scales: [F64], is_loop: Bool) -> List<Ring> {
   }
 
   rings
+}
+
+// Moves those rings to their joints on the route, and adds one for each other bend of an arc. The
+// scale changes evenly with length, from the last ring at one frame to the first at the next.
+pub fn add_arc_rings(
+  rings: [Ring],
+  stretches: [Stretch],
+  joints: [Joint],
+  scales: [F64],
+) -> List<Ring> {
+  tolerance = tolerance_of(scales)
+  var all = List<Ring>()
+  all.reserve(rings.size + joints.size - stretches.size)
+  for at, ring in rings {
+    (stretch, next) = (stretches[ring.joint], rings[after(at, rings.size)])
+    all.push(Ring { joint: stretch.start, scale: ring.scale })
+    if next.joint == ring.joint { continue }
+
+    length = stretch.length(joints)
+    var covered = 0.0
+    for joint in stretch.start + 1..stretch.end {
+      covered += joints[joint - 1].length
+      all.push(
+        ring_at(joint, ring.scale + (next.scale - ring.scale) * (covered / length), tolerance)
+      )
+    }
+  }
+
+  all
+}
+
+fn tolerance_of(scales: [F64]) -> F64 { (scales.max() else 0.0) * rounding_share }
+
+// A scale that misses 0 only by rounding is made 0, so that later code can tell a tip by an exact
+// comparison.
+fn ring_at(joint: Int, scale: F64, tolerance: F64) -> Ring {
+  Ring { joint, scale: if scale > tolerance { scale } else { 0.0 } }
 }
 
 fn is_repeat(a: Ring, b: Ring, tolerance: F64) -> Bool {
