@@ -16,7 +16,7 @@ fn knot() -> Tube {
   sweep(path, Profile.rectangle(0.6, 0.6), Options { ends: :looped })
 }
 
-// A round rail that goes up a flight of stairs, with mitered corners.
+// A round rail that goes up a flight of stairs, with rounded corners.
 fn handrail() -> Tube {
   path = [
     vec3(0.0, 0.0, 0.0),
@@ -28,7 +28,7 @@ fn handrail() -> Tube {
     vec3(2.6, 1.0, 1.2),
   ]
 
-  sweep(path, Profile.circle(0.1, sides: 24))
+  sweep(path, Profile.circle(0.1, sides: 24), Options { bend_radii: [0.25] })
 }
 
 // A ram's horn, which twists as it tapers to a tip.

@@ -183,3 +183,16 @@ test "any repeat distance gives the tube of exact repeats, with no hole or seam"
     expect spins.all(spin => spin.extra.is_near(rate * spin.length, 1e-6))
   }
 }
+
+test "any repeat distance gives the rounded tube of exact repeats" (seed: u32, ends: Ends) {
+  var rng = random.new(seed)
+  for _ in 0..tubes_per_seed {
+    var job = crowded_job(edit rng, ends)
+
+    // Half of the radii make pieces that are about as short as they may be.
+    job.options.bend_radii =
+      job.path.map(_ => rng.float() * if rng.chance(0.5) { 1.0 } else { 2e-9 })
+    expected = with_exact_repeats(job).run() catch :too_few_points(_) { continue }
+    expect job.run() == expected
+  }
+}

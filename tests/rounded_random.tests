@@ -1,9 +1,10 @@
 // Checks random tubes with rounded corners.
 import math { pi }
 import random
-import tubes { Ends, Options, Pinch, PinchReason, Profile, Tube }
-import ../src/shapes { is_close, point }
-import ./by_hand { round_by_hand, rounded_job }
+import tubes { Ends, Options, Pinch, PinchReason, Profile, Tube, Vec3 }
+import vectors { vec3 }
+import ../src/shapes { GridPoint, grid_path, is_close, path_of, point, unpaired_edges }
+import ./by_hand { asked_at, round_by_hand, rounded_job, turn_at }
 import ./jobs { Job, between, tubes_per_seed }
 
 fn check_against_model(job: Job) -> Tube {
@@ -58,4 +59,161 @@ test "faces that cross in either half of an arc have the index of the frame befo
   }
 
   expect counts.all(count => count >= 20)
+}
+
+// Sweeps a square with no steps, and returns the middle of each ring.
+fn center_line(job: Job) -> List<Vec3> {
+  options = Options { ..job.options, scales: [] }
+  mesh = Job { path: job.path, profile: Profile.rectangle(0.1, 0.1), options }.run().mesh
+  List.filled_by(
+    mesh.positions.size / 4,
+    at => mesh.positions[4 * at].mix(mesh.positions[4 * at + 2], 0.5),
+  )
+}
+
+fn lies_between(point: Vec3, start: Vec3, end: Vec3) -> Bool {
+  share = (point - start).dot(end - start) / (end - start).length_squared()
+  is_close(point, start.mix(end, share.clamp(0.0, 1.0)))
+}
+
+test "rounding keeps a tube's ends, and part of each segment on its line" (seed: u32, ends: Ends) {
+  var rng = random.new(seed)
+  for _ in 0..tubes_per_seed {
+    job = rounded_job(edit rng, ends)
+    var line = center_line(job)
+    if ends is :looped {
+      line.push(line[0])
+    } else {
+      expect is_close(line[0], job.path[0])
+      expect is_close(line[line.size - 1], job.path[job.path.size - 1])
+    }
+
+    // The segments come in order, and each is run along forward.
+    var at = 0
+    for (near, far) in job.segments() {
+      (start, end) = (job.path[near.index], job.path[far.index])
+      while not (lies_between(line[at], start, end) and lies_between(line[at + 1], line[at], end)) {
+        at += 1
+        expect at + 1 < line.size
+      }
+
+      at += 1
+    }
+  }
+}
+
+test "a corner's mesh has the radius that's listed, which is reported if it's less than was asked" (
+  seed: u32,
+  ends: Ends,
+) {
+  var rng = random.new(seed)
+  for _ in 0..tubes_per_seed {
+    job = rounded_job(edit rng, ends)
+    (tube, line) = (job.run(), center_line(job))
+    for index, radius in tube.bend_radii {
+      (asked, turn) = (asked_at(job, index), turn_at(job, index))
+      if turn == 0.0 { continue }
+      expect radius <= asked
+      expect radius >= asked * 0.999999 or tube.pinches.has(Pinch { index, reason: :radius_cut })
+
+      // The bends of an arc are on a slightly larger circle, whose center is on the miter's plane.
+      frame = tube.frames[index]
+      if frame.origin == job.path[index] { continue }
+      middle = line.find_where(center => is_close(center, frame.origin)) else panic("it has a ring")
+      piece = line[middle + 1] - line[middle]
+      slope = piece.cross(frame.tangent).length() / piece.dot(frame.tangent)
+      expect (piece.length() / 2.0 / slope).is_near(radius, radius * 1e-6)
+    }
+  }
+}
+
+test "an arc that's tighter than a cable's own radius is reported" (seed: u32, ends: Ends) {
+  var rng = random.new(seed)
+  for _ in 0..tubes_per_seed {
+    var job = rounded_job(edit rng, ends)
+    job.profile = Profile.circle(1.0)
+    job.options = Options {
+      ends,
+      bend_radii: job.options.bend_radii,
+      scales: job.path.map(_ => 1.0),
+    }
+
+    tube = job.run()
+    for (ring, _) in job.segments() {
+      index = ring.index
+      if tube.frames[index].origin != job.path[index] and tube.bend_radii[index] < 0.98 {
+        expect tube.pinches.has(Pinch { index, reason: :too_tight })
+      }
+    }
+  }
+}
+
+test "a level path stays upright and whole, through arcs, repeats and reversals" (
+  points: [GridPoint],
+) {
+  path =
+    path_of([(0, 0, 0), (3, 0, 1), (1, 0, 3)]) + grid_path(points.map(((x, _, z)) => (x, 0, z)))
+  options = Options { ends: each(:capped, :looped), bend_radii: [each(0.3, 1e100)], arc_step: 0.5 }
+  tube = Job { path, profile: Profile.rectangle(0.2, 0.2), options }.run()
+  expect tube.frames.all(frame => is_close(frame.binormal, point(0, 1, 0)))
+  expect unpaired_edges(tube.mesh.triangles).is_empty()
+}
+
+test "a rounded loop's mirror image, twisted the other way, has mirrored frames" (seed: u32) {
+  var rng = random.new(seed)
+  mirror = vec3(-1.0, 1.0, 1.0)
+  for _ in 0..tubes_per_seed {
+    var job = rounded_job(edit rng, :looped)
+    job.options.twists = job.path.map(_ => F64(rng.between(-6, 6)) * pi / 2.0)
+    frames = job.run().frames
+    job.path = job.path.map(point => point * mirror)
+    job.options.twists = job.options.twists.map(twist => -twist)
+    for at, frame in job.run().frames {
+      expect is_close(frame.binormal, frames[at].binormal * mirror)
+    }
+  }
+}
+
+test "a rounded tube's shape doesn't depend on its units" (seed: u32, ends: Ends) {
+  var rng = random.new(seed)
+  var job = rounded_job(edit rng, ends)
+  (plain, factor) = (job.run(), 1.0.ldexp(each(-900, 300)))
+  job.path = job.path.map(point => point * factor)
+  job.profile = Profile.polygon(job.profile.corners.map(corner => corner * factor))
+  job.options.bend_radii = job.options.bend_radii.map(radius => radius * factor)
+  scaled = job.run()
+  expect scaled.pinches == plain.pinches
+  expect scaled.mesh.positions.size == plain.mesh.positions.size
+  for at, position in plain.mesh.positions {
+    expect is_close(scaled.mesh.positions[at] / factor, position)
+  }
+}
+
+test "the most extreme numbers give a finite rounded mesh" (seed: u32, ends: Ends) {
+  var rng = random.new(seed)
+
+  // Neighbors in this list make hairpins, and arcs whose pieces are about as short as they may be.
+  extremes = [0.0, 5e-324, 1e-318, 1e-306, 1e-300, 1e-10, 2e-6, 1.0, 1e88, 1e94, 1e100]
+  largest = each(2, 4, 7, 10)
+  for _ in 0..tubes_per_seed {
+    numbers = List.filled_by(30, _ => {
+      extremes[rng.between(0, largest)] * if rng.chance(0.5) { 1.0 } else { -1.0 }
+    })
+
+    path = List.filled_by(5, at => vec3(numbers[at], numbers[5 + at], numbers[10 + at]))
+    options = Options {
+      ends,
+      scales: numbers[15..20].map(number => number.abs()),
+      twists: copy numbers[20..25],
+      bend_radii: numbers[25..].map(number => number.abs()),
+      arc_step: between(edit rng, 0.1, pi),
+    }
+
+    job = Job { path, profile: Profile.circle(extremes[rng.between(3, 10)], 5), options }
+    tube = job.run() catch :too_few_points(_) { continue }
+    expect tube.mesh.positions.all(position => position.is_finite())
+    expect tube.mesh.normals.all(normal => normal.length().is_near(1.0, 1e-9))
+    expect tube.frames.all(frame => is_close(frame.normal.cross(frame.binormal), frame.tangent))
+    expect tube.bend_radii.all(radius => 0.0 <= radius <= 1e100)
+  }
 }
