@@ -29,11 +29,13 @@ pub fn list_rings(run_of: [Int], scales: [F64], is_loop: Bool) -> List<Ring> {
 // Moves those rings to their joints on the route, and adds one for each other bend of an arc. The
 // scale changes evenly with length, from the last ring at one frame to the first at the next.
 pub fn add_arc_rings(
-  rings: [Ring],
+  take rings: List<Ring>,
   stretches: [Stretch],
   joints: [Joint],
   scales: [F64],
 ) -> List<Ring> {
+  if joints.size == stretches.size { return rings }
+
   tolerance = tolerance_of(scales)
   var all = List<Ring>()
   all.reserve(rings.size + joints.size - stretches.size)

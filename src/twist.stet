@@ -43,7 +43,7 @@ pub fn apply_twist(
     leftover = break_tie(shortest_turn(-mismatch - unclosed), unclosed)
   }
 
-  total_length = joints.sum(joint => joint.length)
+  total_length = lengths.sum()
   var spread = 0.0
   for at, stretch in stretches {
     var turned = 0.0
