@@ -2,18 +2,19 @@
 
 pub module
 
-import ./src/arcs { fit_arcs }
+import ./src/arc_rules { is_short_of_radius }
+import ./src/arcs { count_added_bends, fit_arcs }
 import ./src/edges { indexes_below, is_watertight }
 import ./src/geometry { distance }
 import ./src/input_rules { is_true_of, is_valid }
 import ./src/mesh as meshes
 import ./src/miter { miter_at }
 import ./src/options as sweep_options { check_input }
-import ./src/pinches { find_pinches }
+import ./src/pinches { comes_before, find_pinches }
 import ./src/profile as profiles
 import ./src/repeats { find_runs, starts_run }
 import ./src/rings { add_arc_rings, list_rings }
-import ./src/route { count_added_bends, round_corners }
+import ./src/route { round_corners }
 import ./src/spine { trace_joints }
 import ./src/surface { build_mesh, max_ring_vertices }
 import ./src/triangles { fewest_rings }
@@ -94,14 +95,37 @@ pub fn sweep(path: [Vec3], profile: Profile, options: Options = Options {}) -> T
   }
 
   // A pinch names a point of the caller's path that's the first of its repeats, and so where a
-  // frame is, unless it's rounded. They come in the path's order.
+  // frame is, unless it's rounded. They come in the path's order, and none comes twice.
   claim if succeeds {
     every at, pinch in result.pinches {
       starts_run(path, pinch.index)
         and (result.bend_radii[pinch.index] != 0.0
           or identical(result.frames[pinch.index].origin, path[pinch.index]))
-        and (at == 0 or result.pinches[at - 1].index <= pinch.index)
+        and (at == 0 or comes_before(result.pinches[at - 1], pinch))
     }
+  }
+
+  spec is_closed = options.ends is :looped
+  spec starts = find_runs(path, is_closed, options.repeat_distance).starts
+
+  // A corner is reported just when it doesn't get its radius.
+  claim if succeeds {
+    every run, index in starts {
+      result.pinches.has(Pinch { index, reason: :radius_cut }) == is_short_of_radius(
+        path,
+        starts,
+        run,
+        is_closed,
+        options.bend_radii,
+        result.bend_radii[index],
+      )
+    }
+  }
+
+  // Rounding never moves the frames at a tube's ends.
+  claim if succeeds and not is_closed {
+    identical(result.frames[0].origin, path[0])
+      and identical(result.frames[path.size - 1].origin, path[starts[starts.size - 1]])
   }
 
   check_input(path, options)

@@ -1,4 +1,5 @@
 // Decides the radius of each corner's arc, and how many bends it's made of.
+import ./arc_rules { is_short_of_radius }
 import ./corners { Corner, corner_at }
 import ./geometry { Vec3, distance }
 import ./triangles { after, before }
@@ -24,9 +25,29 @@ pub fn Arc.bend_angle(self, corner: Corner) -> F64 { corner.turn() / F64(2 * @si
 // How far a bend is from where the pieces beside it touch the arc.
 pub fn Arc.half_piece(self, corner: Corner) -> F64 { @radius * (@bend_angle(corner) / 2.0).tan() }
 
+// How many more points a path has once it's given these arcs.
+pub fn count_added_bends(arcs: [Arc]) -> Int { arcs.sum(arc => 2 * arc.side_bends) }
+
 // Returns an arc for each of `starts`, which are the points of the path that aren't repeats. There
 // may be no radii, one for all of the path's points, or one for each.
 pub fn fit_arcs(path: [Vec3], starts: [Int], is_loop: Bool, radii: [F64], step: F64) -> List<Arc> {
+  claim result.size == starts.size
+  claim if radii.size == 0 { count_added_bends(result) == 0 }
+  claim every run, arc in result {
+    arc.is_cut == is_short_of_radius(path, starts, run, is_loop, radii, arc.radius)
+  }
+
+  // A point is only moved if it's a corner, and has a radius to show for it.
+  claim every run, arc in result {
+    if radii.size == 0 or (not is_loop and (run == 0 or run == starts.size - 1)) {
+      arc.radius == 0.0
+    }
+  }
+
+  claim every arc in result {
+    if arc.radius == 0.0 { arc.side_bends == 0 }
+  }
+
   if radii.is_empty() { return List.filled(starts.size, Arc {}) }
 
   // How much of its segments each point asks for.
@@ -71,6 +92,7 @@ fn fit_arc(corner: Corner, asked: F64, room: F64, step: F64, shortest: F64) -> A
   }
 
   // A single bend has no pieces.
-  if arc.side_bends > 0 and 2.0 * arc.half_piece(corner) < shortest { arc = Arc {} }
+  has_short_pieces = arc.side_bends > 0 and 2.0 * arc.half_piece(corner) < shortest
+  if arc.radius == 0.0 or has_short_pieces { arc = Arc {} }
   Arc { ..arc, is_cut: not (arc.radius >= asked * (1.0 - negligible_share)) }
 }

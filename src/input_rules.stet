@@ -1,12 +1,11 @@
 // What the claims about input are written in. The limits are written out here, and not shared with
 // the code that's judged by them. None of this is ever run.
 import math { pi }
-import ./arcs { fit_arcs }
+import ./arcs { count_added_bends, fit_arcs }
 import ./geometry { Vec3, unit }
 import ./options { Options, SweepError }
 import ./profile { Profile }
 import ./repeats { find_runs }
-import ./route { count_added_bends }
 
 pub spec fn is_valid(path: [Vec3], options: Options) -> Bool {
   (every point in path { is_valid_point(point) })

@@ -56,6 +56,11 @@ Pinch is Shown {
   }
 }
 
+// The order of a tube's pinches: by their points, and then by their reasons.
+pub spec fn comes_before(a: Pinch, b: Pinch) -> Bool {
+  a.index < b.index or (a.index == b.index and Int(a.reason) < Int(b.reason))
+}
+
 pub fn find_pinches(
   mesh: Mesh,
   rings: [Ring],
@@ -70,7 +75,19 @@ pub fn find_pinches(
   }
 
   claim if every at in 1..stretches.size { stretches[at - 1].index < stretches[at].index } {
-    every at in 1..result.size { result[at - 1].index <= result[at].index }
+    every at in 1..result.size { comes_before(result[at - 1], result[at]) }
+  }
+
+  claim every stretch in stretches {
+    if stretch.arc.is_cut {
+      result.has(Pinch { index: stretch.index, reason: :radius_cut })
+    }
+  }
+
+  claim every pinch in result {
+    if pinch.reason is :radius_cut {
+      any stretch in stretches { stretch.index == pinch.index and stretch.arc.is_cut }
+    }
   }
 
   is_tight = find_tight_bends(rings, joints, miters, corners, ends)

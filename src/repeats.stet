@@ -37,6 +37,11 @@ pub fn find_runs(points: [Vec3], is_closed: Bool, repeat_distance: F64 = 0.0) ->
   }
 
   claim every run in result.run_of { 0 <= run < result.starts.size }
+  claim if points.size > 0 { result.run_of[0] == 0 and result.starts[0] == 0 }
+  claim if points.size > 0 and not is_closed {
+    result.run_of[points.size - 1] == result.starts.size - 1
+  }
+
   claim every at in 1..points.size {
     is_same_or_far(points, result.starts, result.run_of[at - 1], result.run_of[at], repeat_distance)
   }

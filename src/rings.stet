@@ -12,6 +12,8 @@ pub data Ring { joint: Int, scale: F64 }
 // Takes the run and the scale for each point of the path, and returns the rings that the tube would
 // have with no arcs, where each run is a joint.
 pub fn list_rings(run_of: [Int], scales: [F64], is_loop: Bool) -> List<Ring> {
+  claim result.size <= run_of.size
+
   tolerance = tolerance_of(scales)
   var rings = List<Ring>()
   for index, joint in run_of {

@@ -1,5 +1,5 @@
 // The points that a tube runs through: the path without its repeats, and with its corners rounded.
-import ./arcs { Arc }
+import ./arcs { Arc, count_added_bends }
 import ./corners { Corner, corner_at }
 import ./geometry { Vec3, unit }
 import ./spine { Joint }
@@ -24,11 +24,18 @@ pub fn Stretch.length(self, joints: [Joint]) -> F64 {
 // There's a stretch for each point of the path that isn't a repeat.
 pub data Route { points: List<Vec3>, stretches: List<Stretch> }
 
-// How many more points a route has than it has stretches.
-pub fn count_added_bends(arcs: [Arc]) -> Int { arcs.sum(arc => 2 * arc.side_bends) }
-
 // Takes an arc for each of `starts`, which are the points of the path that aren't repeats.
 pub fn round_corners(path: [Vec3], starts: [Int], is_loop: Bool, arcs: [Arc]) -> Route {
+  require arcs.size == starts.size
+  proved require every index in starts { 0 <= index < path.size }
+
+  claim result.stretches.size == starts.size and every run, stretch in result.stretches {
+    stretch.index == starts[run]
+      and identical(stretch.arc, arcs[run])
+      and 0 <= stretch.start < result.points.size
+      and (stretch.arc.side_bends > 0 or identical(result.points[stretch.start], path[starts[run]]))
+  }
+
   var points = List<Vec3>(), stretches = List<Stretch>()
   points.reserve(starts.size + count_added_bends(arcs))
   stretches.reserve(starts.size)
