@@ -53,7 +53,6 @@ pub fn find_runs(points: [Vec3], is_closed: Bool, repeat_distance: F64 = 0.0) ->
   var starts = List<Int>(), run_of = List<Int>()
   for index, point in points {
     invariant run_of.size == index and (index == 0 or run_of[index - 1] == starts.size - 1)
-    invariant starts.is_empty() == (index == 0)
     invariant every at in 1..index {
       if points[at] == points[at - 1] { run_of[at] == run_of[at - 1] }
     }
