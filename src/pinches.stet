@@ -24,6 +24,7 @@ const max_segment_twist = pi / 2.0
 const least_crossing_share = 0.5
 
 // `index` is a position in the caller's path. If that point is repeated, it's the first of them.
+// In an arc it's the corner's, except that over-twisting and crossing faces have the frame before.
 pub data Pinch { index: Int, reason: PinchReason }
 
 pub type PinchReason =
@@ -31,7 +32,7 @@ pub type PinchReason =
   | too_tight
   // This bend is past the miter limit, so the tube is flattened.
   | too_sharp
-  // The profile turns by more than a quarter turn between this point and the next.
+  // The profile turns by more than a quarter turn between two rings, before the next point.
   | over_twisted
   // The scale is 0, and this isn't an end of the tube, or it's 0 all the way to the other end.
   | no_width
