@@ -1,12 +1,12 @@
 # Notes
 
 ## Open questions about the spec
-- **Can a slight corner, whose arc is a single bend, have pieces that are too short?** Taken as no, since pieces join bends and it has only one. So it keeps its radius however small that is. The alternative reports a cut radius at nearly straight points of a path that's far from the origin.
-- **Should mirror images match when a loop is a half turn out by itself, and my total twist is 0?** Taken as no: both still close the positive way, as they did. That total includes a last segment that has twisted all the way back from a half turn.
+- **Should a level tube be turned right way up after it goes over the top,** as in a vertical ring, or a rail that goes up a post and back over itself? Taken as no. That's no stair or ramp, its x axis is level as it is, and righting it would flip the frame, against rule 2. So it runs on upside down, with nothing reported, and a half turn of my own rights it. The limits of 70° and 160° under "Leveling" are the programmer's choice.
+- **What if a level loop goes over the top only once, and so would come back upside down?** Taken as: it takes the half turn where it went over, which is reported if that's in one segment. The alternative spreads it around the loop, which is then level nowhere.
 
 ## Rules that must always hold
 1. A capped or looped tube has no holes: every edge belongs to exactly two triangles.
-2. A straight stretch or a repeated point never flips the frame, and the frame only spins about the path to follow my twist or to close a loop.
+2. A straight stretch or a repeated point never flips the frame, and the frame only spins about the path to follow my twist, to close a loop or, if I ask, to keep level.
 3. A loop has no seam: its leftover twist is spread over its whole length.
 4. Any bend that's too tight for the profile is reported, by its index in the path that I passed.
 5. The tube keeps its thickness through a bend, unless that bend is reported.
@@ -16,16 +16,18 @@
 9. Every corner gets the radius that I asked for, to within a millionth of it, or is reported by its index in my path.
 10. Rounding never moves a tube's ends, or takes what's left of a segment off its line.
 11. Rules 1, 3 and 4 hold with any bend radii.
+12. With `keep_level` on and no twist of my own, a rail on a stair or a ramp is level and right way up at every ring.
+13. With `keep_level` off, leveling changes nothing. With it on, the frames' origins and tangents, the bend radii, and the numbers of positions and triangles are the same as with it off.
 
 ## Other rules
 - A point repeats the last one that wasn't a repeat if they differ by at most 1e-12 of the path's largest coordinate, or are at most the repeat distance apart in a straight line. In a loop, points at the end that are that near the first point repeat it, even if they're as near to the point before them, and take their own repeats with them.
 - A profile's corners and a path's scales are compared by that 1e-12 alone, and a scale that's at most 1e-12 of the largest counts as 0.
 - Repeats share the first one's frame, twist, bend radius and pinch index. The exception is the twist of a point that closes a loop, which says how far the last segment turns.
 - If a loop doesn't repeat its first point, its last segment twists toward the first angle, but no faster than its fastest other segment. If that angle is a half turn away, it twists back toward no twist.
-- If a loop's leftover twist is within 1e-6 radians of a half turn, it takes the closing total that's nearer to no twist. If the caller's total, with that last segment, is within 1e-6 of 0, it takes the positive one.
+- If a loop's leftover twist is within 1e-6 radians of a half turn, it takes the closing total that's nearer to no twist. If the caller's total, with that last segment, is within 1e-6 of 0, it takes the positive one, and so does its mirror image.
 - A loop closes only on a whole turn, and not on a symmetry of its profile, since the frames would jump at the seam. So there are no Möbius strips.
 - A path needs 2 points apart from repeats, and a loop needs 3.
-- A path that goes straight back, to within 1e-6 radians, turns about the profile's untwisted y axis, and is past any miter limit. If a path starts along `up`, the first frame is some frame at right angles to it.
+- A path that goes straight back, to within 1e-6 radians, turns about the y axis that the profile has with no twist or leveling, and is past any miter limit. If a path starts along `up`, the first frame is some frame at right angles to it.
 - A bend is too tight if a ring reaches its neighbor's plane, or an edge between them doesn't run forward. Just touching counts, to within 1e-6 of the segment's length. So a sharp corner needs its neighboring points to be beyond its miter, even on straight legs.
 - Beside a step, each segment is judged by the ring that it's joined to.
 - Every step of a profile that leaves out (0, 0) is reported, unless it misses (0, 0) by at most 1e-12 of its farthest corner's distance. A step at an open end is a flange with one side, and isn't a fold.
@@ -40,6 +42,13 @@
 - A corner is a point that turns by more than 1e-6 radians, and doesn't go straight back. A loop's first point can be one.
 - A corner's arc touches both of its segments, and needs radius × tan(turn / 2) of each. It may use half of a segment or, if it's more, all that the other end doesn't ask for. If it needs more, it takes the largest radius that fits both.
 - An arc is made of equal mitered bends, joined by straight pieces whose middles touch it. Their number is the least odd one for which none turns more than the arc step, to within a millionth of it. The rules for bends apply to each.
+- A slight corner, whose arc is a single bend, has no pieces, and keeps its radius however small that is.
 - An arc takes a radius of 0 if its pieces would be shorter than 1e-10 of the path's largest coordinate. That leaves out repeats, for rule 8. For rule 7, so does one whose pieces would be under 2.2e-308, where floats lose their precision.
 - A rounded corner's frame, scale, twist and any step are at its middle bend. From one frame to the next, scale and twist change evenly with length along the rounded path, and a loop's rules for twist take that stretch for a segment.
 - Over-twisting and crossing faces are judged from ring to ring, and have the index of the frame before. Any other pinch in an arc has its corner's index.
+
+### Leveling
+- Before my own twist, the profile's x axis is at right angles to `up` at every ring, including each bend of an arc. My twists are measured from there, and a loop closes them as if it were flat.
+- Leveling turns the shorter way from ring to ring, and a half turn, to within 1e-6 radians, goes the positive way. Over-twisting and crossing faces are judged on that and my own twist together. So a ramp that doubles back with no landing is kept right way up, and may be reported.
+- A ring whose tangent is within 1e-4 radians of vertical is level enough at any angle, so noise in a post doesn't spin it. The turn between the rings on either side of a post is shared equally by its segments. A post at an end of the tube doesn't turn.
+- A stair or a ramp is a path with no segment that's pitched at over 70°. Along a steeper segment, or the halves of the arcs beside it, the tube goes over the top if staying right way up would take a turn of over 160°. It's then level but upside down, until a ring where right way up is at most a quarter turn away. A loop that would come back upside down doesn't go over that last time.
