@@ -7,6 +7,7 @@ import ./src/arcs { count_added_bends, fit_arcs }
 import ./src/edges { indexes_below, is_watertight }
 import ./src/geometry { distance }
 import ./src/input_rules { is_true_of, is_valid }
+import ./src/level { level_joints }
 import ./src/mesh as meshes
 import ./src/miter { miter_at }
 import ./src/options as sweep_options { check_input }
@@ -40,8 +41,8 @@ pub type PinchReason = pinches.PinchReason
 
 pub data Tube {
   mesh: Mesh,
-  // A frame for each point of the path, with its twist included. A rounded corner's is at the
-  // middle bend of its arc.
+  // A frame for each point of the path, with its twist and any leveling included. A rounded
+  // corner's is at the middle bend of its arc.
   frames: List<Frame>,
   // The places where the tube folds into itself, narrows or has a radius cut, in the path's order.
   // The mesh is built all the same.
@@ -143,6 +144,7 @@ pub fn sweep(path: [Vec3], profile: Profile, options: Options = Options {}) -> T
   route = round_corners(path, runs.starts, is_loop, arcs)
   stretches = route.stretches
   var joints = trace_joints(route.points, is_loop, options.up)
+  if options.keep_level { level_joints(edit joints, is_loop, options.up) }
   twists = if options.twists.is_empty() { List.filled(path.size, 0.0) } else { options.twists }
   apply_twist(edit joints, stretches, twists, is_loop, runs.closing)
   miters = joints.map(joint => miter_at(joint, options.miter_limit))

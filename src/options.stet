@@ -29,6 +29,9 @@ pub data Options {
   bend_radii: List<F64> = [],
   // The most that each bend of a rounded corner may turn, in radians.
   arc_step: F64 = 10.0 * pi / 180.0,
+  // Adds the twist that keeps the profile's x axis at right angles to `up` at every ring, as a
+  // handrail needs. `twists` are then measured from level.
+  keep_level: Bool = false,
 }
 
 pub type SweepError =

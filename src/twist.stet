@@ -8,7 +8,8 @@ import ./spine { Joint, loop_mismatch, spun }
 const tie_tolerance = 1e-6
 
 // `twists` has an angle for each point of the path, and `closing` is the index of the point that
-// repeats a loop's first, if one does.
+// repeats a loop's first, if one does. The twist is added to any that the joints have from
+// leveling.
 pub fn apply_twist(
   edit joints: [Joint],
   stretches: [Stretch],
@@ -33,7 +34,10 @@ pub fn apply_twist(
   var leftover = 0.0
   if is_loop {
     (first_angle, last_angle) = (twists[0], twists[stretches[last].index])
-    mismatch = loop_mismatch(joints[joints.size - 1], joints[0])
+
+    // A leveled loop's last twist makes up for its mismatch, so it closes as a flat one does.
+    final = joints[joints.size - 1]
+    mismatch = loop_mismatch(final, joints[0]) + final.twist
     turns[last] = match closing {
       some(index) => twists[index] - last_angle
       none => closing_twist(turns, lengths, last_angle - first_angle)
@@ -60,7 +64,7 @@ pub fn apply_twist(
       }
 
       share = leftover * (joint.length / total_length)
-      joint.twist = asked + share
+      joint.twist += asked + share
       turned += asked
       spread += share
     }
@@ -81,13 +85,13 @@ fn closing_twist(turns: [F64], lengths: [F64], total: F64) -> F64 {
 }
 
 // Returns the angle from -π to π that differs from this one by whole turns.
-fn shortest_turn(angle: F64) -> F64 { (angle + pi).floor_mod(tau) - pi }
+pub fn shortest_turn(angle: F64) -> F64 { (angle + pi).floor_mod(tau) - pi }
 
 fn is_half_turn(turn: F64) -> Bool { turn.abs().is_near(pi, tie_tolerance) }
 
 // A half turn could go either way, so it goes against the caller's total, or the positive way if
 // they have none. Any other turn is left as it is.
-fn break_tie(turn: F64, total: F64) -> F64 {
+pub fn break_tie(turn: F64, total: F64) -> F64 {
   if not is_half_turn(turn) { return turn }
   (negative, positive) = if turn < 0.0 { (turn, turn + tau) } else { (turn - tau, turn) }
   if total > tie_tolerance { negative } else { positive }

@@ -18,7 +18,7 @@ fn pinches_at(indexes: [Int], reason: PinchReason) -> List<Pinch> {
 
 fn indexes_below(count: Int) -> List<Int> { List.filled_by(count, at => at) }
 
-fn is_about(a: Vec3, b: Vec3) -> Bool { (a - b).length() <= 1e-4 }
+pub fn is_about(a: Vec3, b: Vec3) -> Bool { (a - b).length() <= 1e-4 }
 
 fn are_about(numbers: [F64], expected: [F64]) -> Bool {
   numbers.size == expected.size
