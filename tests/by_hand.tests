@@ -1,8 +1,9 @@
 // A plain model of rounded corners, which does what a caller would have to do without them: work
-// out the arcs, spread the scales and twists over them, and trace each pinch back.
+// out the arcs, spread the scales and twists over them, and trace each pinch back. It also works
+// out the twist that keeps each ring level.
 import random
 import tubes { Ends, Options, Pinch, PinchReason, Tube, Vec3 }
-import ../src/shapes { rotate }
+import ../src/shapes { rotate, spin_between }
 import ./jobs { Job, between, random_job }
 
 // Its radii go from too tight for the profile to too large for the path.
@@ -136,13 +137,32 @@ fn places_of(take job: Job) -> List<Place> {
   places
 }
 
+// Adds the twist that takes each ring's level x axis to the next one's. This leaves out rings that
+// are vertical, which the random paths don't have.
+fn level_by_hand(job: Job, edit places: List<Place>) {
+  (path, up) = (places.map(place => place.point), job.options.up)
+  options = Options { ends: job.options.ends }
+  tangents = Job { path, profile: job.profile, options }.run().frames.map(frame => frame.tangent)
+  var added = 0.0
+  for at in 1..places.size {
+    if (path[at] - path[at - 1]).normalize() is some(direction) {
+      (from, to) = (tangents[at - 1], tangents[at])
+      added += spin_between(up.cross(from), up.cross(to), [from, direction, to])
+    }
+
+    places[at].twist += added
+  }
+}
+
 pub fn round_by_hand(job: Job) -> Tube {
-  places = places_of(job)
+  var places = places_of(job)
+  if job.options.keep_level { level_by_hand(job, edit places) }
   options = Options {
     ..job.options,
     scales: places.map(place => place.scale),
     twists: places.map(place => place.twist),
     bend_radii: [],
+    keep_level: false,
   }
 
   tube = Job { path: places.map(place => place.point), profile: job.profile, options }.run()

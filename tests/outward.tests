@@ -27,7 +27,7 @@ fn is_twist_or_bend_reported(tube: Tube, near: Ring, far: Ring) -> Bool {
 }
 
 // Returns how many segments have faces that cross.
-fn check_segments(job: Job) -> Int {
+pub fn check_segments(job: Job) -> Int {
   tube = job.run()
   var crossings = List<Pinch>()
   for (near, far) in job.segments() {

@@ -7,7 +7,7 @@ import ../src/shapes { GridPoint, grid_path, is_close, path_of, point, unpaired_
 import ./by_hand { asked_at, round_by_hand, rounded_job, turn_at }
 import ./jobs { Job, between, tubes_per_seed }
 
-fn check_against_model(job: Job) -> Tube {
+pub fn check_against_model(job: Job) -> Tube {
   (tube, expected) = (job.run(), round_by_hand(job))
   expect tube.pinches == expected.pinches
   expect tube.mesh.positions.size == expected.mesh.positions.size
