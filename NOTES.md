@@ -50,5 +50,6 @@
 ### Leveling
 - Before my own twist, the profile's x axis is at right angles to `up` at every ring, including each bend of an arc. My twists are measured from there, and a loop closes them as if it were flat.
 - Leveling turns the shorter way from ring to ring, and a half turn, to within 1e-6 radians, goes the positive way. Over-twisting and crossing faces are judged on that and my own twist together. So a ramp that doubles back with no landing is kept right way up, and may be reported.
-- A ring whose tangent is within 1e-4 radians of vertical is level enough at any angle, so noise in a post doesn't spin it. The turn between the rings on either side of a post is shared equally by its segments. A post at an end of the tube doesn't turn.
-- A stair or a ramp is a path with no segment that's pitched at over 70°. Along a steeper segment, or the halves of the arcs beside it, the tube goes over the top if staying right way up would take a turn of over 160°. It's then level but upside down, until a ring where right way up is at most a quarter turn away. A loop that would come back upside down doesn't go over that last time.
+- A segment that's pitched at over 70° is steep, and so are the halves of the arcs beside it. A stair or a ramp is a path with no steep segment.
+- A ring whose tangent is within 1e-9 radians of vertical is level at any angle. Where the path is steep that's 1e-4, so that noise in a post doesn't spin it. The turn between the rings on either side of vertical ones is shared equally by the segments between them. A post at an end of the tube doesn't turn.
+- Where the path is steep, the tube goes over the top if staying right way up would take a turn of over 160°. It's then level but upside down, until a ring where right way up is at most a quarter turn away. A loop that would come back upside down doesn't go over that last time.

@@ -144,7 +144,7 @@ pub fn sweep(path: [Vec3], profile: Profile, options: Options = Options {}) -> T
   route = round_corners(path, runs.starts, is_loop, arcs)
   stretches = route.stretches
   var joints = trace_joints(route.points, is_loop, options.up)
-  if options.keep_level { level_joints(edit joints, is_loop, options.up) }
+  if options.keep_level { level_joints(edit joints, stretches, is_loop, options.up) }
   twists = if options.twists.is_empty() { List.filled(path.size, 0.0) } else { options.twists }
   apply_twist(edit joints, stretches, twists, is_loop, runs.closing)
   miters = joints.map(joint => miter_at(joint, options.miter_limit))

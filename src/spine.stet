@@ -6,7 +6,7 @@ import ./geometry { Vec3, distance, unit }
 const reversal_tolerance = 1e-6
 
 // `up` is no guide to a direction that's within this many radians of it.
-const upright_tolerance = 1e-9
+pub const upright_tolerance = 1e-9
 
 // An orientation at a point of the path. The axes have a length of 1, and `normal.cross(binormal)`
 // is `tangent`.

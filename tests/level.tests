@@ -5,9 +5,9 @@ import vectors { vec3 }
 import ../src/shapes { is_close, path_of, point }
 import ./rounding { is_about }
 
-fn rail() -> Profile { Profile.rectangle(0.06, 0.04) }
+pub fn rail() -> Profile { Profile.rectangle(0.06, 0.04) }
 
-fn leveled(path: [Vec3], options: Options = Options {}) -> Tube {
+pub fn leveled(path: [Vec3], options: Options = Options {}) -> Tube {
   sweep(path, rail(), Options { ..options, keep_level: true })
 }
 
@@ -27,7 +27,7 @@ fn has_winder_axes(tube: Tube) -> Bool {
 // How far a frame is turned from level and right way up.
 fn bank_of(frame: Frame) -> F64 { frame.normal.y.atan2(frame.binormal.y) }
 
-fn is_upright(tube: Tube) -> Bool { tube.frames.all(frame => bank_of(frame).abs() < 1e-9) }
+pub fn is_upright(tube: Tube) -> Bool { tube.frames.all(frame => bank_of(frame).abs() < 1e-9) }
 
 test "a spiral stair's rail stays level, and rolls onto its side without the option" {
   spiral = List.filled_by(65, at => {
