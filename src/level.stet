@@ -13,6 +13,10 @@ const steepest_stair = 70.0 * pi / 180.0
 // it.
 const post_tolerance = 1e-4
 
+// A greater turn than this from ring to ring flips the frame. It's well clear of the turns that a
+// stair makes at a post, after which the rail has to be right way up.
+const least_flip = 160.0 * pi / 180.0
+
 // The angle that levels the frame at a joint. A loop's joints are counted on past its end.
 data Mark { joint: Int, angle: F64 }
 
@@ -22,17 +26,17 @@ pub fn level_joints(edit joints: [Joint], stretches: [Stretch], is_loop: Bool, u
 
   upward = unit(up) else panic("up was checked")
   is_steep = find_steep_joints(joints, stretches, upward)
-  var marks = upright_marks(joints, is_steep, upward)
-  if marks.is_empty() { return }
+  upright = upright_marks(joints, is_steep, upward)
+  if upright.is_empty() { return }
 
-  (count, first, last) = (joints.size, marks[0], marks[marks.size - 1])
+  // This ring is right way up, and decides for the rest. A post's would go by how it leans.
+  start = upright.find_where(mark => not is_steep[mark.joint]) else 0
+  count = joints.size
   mismatch = if is_loop { loop_mismatch(joints[count - 1], joints[0]) } else { 0.0 }
-  if is_loop {
-    marks.push(Mark { joint: count + first.joint, angle: first.angle - mismatch })
+  marks = if is_loop {
+    around_loop(upright, start, is_steep, mismatch)
   } else {
-    // A post at an end doesn't turn.
-    marks.insert(0, Mark { ..first, joint: 0 })
-    marks.push(Mark { ..last, joint: count })
+    end_to_end(upright, start, is_steep)
   }
 
   for at in 1..marks.size {
@@ -72,6 +76,58 @@ fn upright_marks(joints: [Joint], is_steep: [Bool], upward: Vec3) -> List<Mark> 
 
   marks
 }
+
+// Returns the marks from the one at `start` around to itself.
+fn around_loop(upright: [Mark], start: Int, is_steep: [Bool], mismatch: F64) -> List<Mark> {
+  var marks = upright[start..] + upright[..start + 1].map(mark => {
+    Mark { joint: mark.joint + is_steep.size, angle: mark.angle - mismatch }
+  })
+
+  // A loop has to come back right way up.
+  turned_over = avoid_flips(edit marks, is_steep)
+  for edit mark in marks[marks.size - turned_over..] { mark.angle -= pi }
+  marks
+}
+
+// Returns the marks from the first joint to past the last.
+fn end_to_end(take marks: List<Mark>, start: Int, is_steep: [Bool]) -> List<Mark> {
+  _ = avoid_flips(edit marks[start..], is_steep)
+  for at in reverse 0..start {
+    if is_flip(marks[at], marks[at + 1]) { marks[at].angle += pi }
+  }
+
+  // A post at an end doesn't turn.
+  marks.insert(0, Mark { ..marks[0], joint: 0 })
+  marks.push(Mark { ..marks[marks.size - 1], joint: is_steep.size })
+  marks
+}
+
+// A steep stretch can take the tube over the top. It's level there as it is, and would have to flip
+// to be right way up, so its marks are turned upside down until that's no longer so. Returns how
+// many at the end have been.
+fn avoid_flips(edit marks: [Mark], is_steep: [Bool]) -> Int {
+  var turned_over = 0, foot = marks[0]
+  for at in 1..marks.size {
+    mark = marks[at]
+    arrives_steeply = is_steep[(mark.joint - 1) % is_steep.size]
+    is_midway = arrives_steeply and is_steep[mark.joint % is_steep.size]
+
+    // The top of a steep part is judged from its foot too, so that a post's lean doesn't decide it.
+    flips = is_flip(marks[at - 1], mark) and (is_midway or is_flip(foot, mark))
+    if flips and (arrives_steeply or turned_over > 0) {
+      marks[at].angle += pi
+      turned_over += 1
+    } else {
+      turned_over = 0
+    }
+
+    if not is_midway { foot = marks[at] }
+  }
+
+  turned_over
+}
+
+fn is_flip(from: Mark, to: Mark) -> Bool { turn_between(from, to).abs() > least_flip }
 
 fn turn_between(from: Mark, to: Mark) -> F64 {
   break_tie(shortest_turn(to.angle - from.angle), 0.0)

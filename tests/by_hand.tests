@@ -1,6 +1,7 @@
 // A plain model of rounded corners, which does what a caller would have to do without them: work
 // out the arcs, spread the scales and twists over them, and trace each pinch back. It also works
 // out the twist that keeps each ring level.
+import math { pi }
 import random
 import tubes { Ends, Options, Pinch, PinchReason, Tube, Vec3 }
 import ../src/shapes { rotate, spin_between }
@@ -137,20 +138,89 @@ fn places_of(take job: Job) -> List<Place> {
   places
 }
 
+fn is_steep_after(job: Job, index: Int) -> Bool {
+  job.segments().any(((near, far)) => {
+    (direction, up) = (job.direction(near, far), job.options.up)
+    pitch = direction.dot(up).abs().atan2(direction.cross(up).length())
+    near.index == index and pitch > 70.0.to_radians()
+  })
+}
+
+// A ring of the rounded path, with its x axis if it's right way up, and the direction and steepness
+// of the segment that leaves it.
+data LevelRing { tangent: Vec3, upright: Vec3, direction: Vec3, is_steep: Bool }
+
+// Measures the spin between two x axes, one at the first of these rings and one at the last.
+fn spin_over(rings: [LevelRing], from: Vec3, to: Vec3) -> F64 {
+  tangents = rings.flat_map(ring => [ring.tangent, ring.direction])
+  spin_between(from, to, tangents[..tangents.size - 1])
+}
+
+fn flips_over(rings: [LevelRing], from: Vec3, to: Vec3) -> Bool {
+  spin_over(rings, from, to).abs() > 160.0.to_radians()
+}
+
+// Each ring is right way up, unless the tube has gone over the top. A loop ends with its first
+// ring.
+fn level_x_axes(rings: [LevelRing], is_loop: Bool) -> List<Vec3> {
+  start = rings.find_where(ring => not ring.is_steep) else 0
+  if is_loop and start > 0 {
+    from_start = level_x_axes(rings[start..] + rings[1..start + 1], true)
+    return from_start[rings.size - 1 - start..] + from_start[1..rings.size - start]
+  }
+
+  var axes = rings.map(ring => ring.upright)
+  for at in reverse 0..start {
+    if flips_over(rings[at..at + 2], axes[at], axes[at + 1]) { axes[at] = -axes[at] }
+  }
+
+  for at in start + 1..rings.size {
+    var foot = at - 1
+    if rings[at - 1].is_steep and not rings[at].is_steep {
+      while foot > start and rings[foot - 1].is_steep { foot -= 1 }
+    }
+
+    if (rings[at - 1].is_steep or axes[at - 1] != rings[at - 1].upright)
+        and [at - 1, foot].all(from => flips_over(rings[from..at + 1], axes[from], axes[at])) {
+      axes[at] = -axes[at]
+    }
+  }
+
+  for at in reverse 0..rings.size {
+    if not is_loop or axes[at] == rings[at].upright { break }
+    axes[at] = rings[at].upright
+  }
+
+  axes
+}
+
 // Adds the twist that takes each ring's level x axis to the next one's. This leaves out rings that
 // are vertical, which the random paths don't have.
 fn level_by_hand(job: Job, edit places: List<Place>) {
-  (path, up) = (places.map(place => place.point), job.options.up)
-  options = Options { ends: job.options.ends }
-  tangents = Job { path, profile: job.profile, options }.run().frames.map(frame => frame.tangent)
-  var added = 0.0
-  for at in 1..places.size {
-    if (path[at] - path[at - 1]).normalize() is some(direction) {
-      (from, to) = (tangents[at - 1], tangents[at])
-      added += spin_between(up.cross(from), up.cross(to), [from, direction, to])
+  var distinct = copy places
+  distinct.dedup_by(place => place.point)
+  (path, is_loop) = (distinct.map(place => place.point), job.options.ends is :looped)
+  frames =
+    Job { path, profile: job.profile, options: Options { ends: job.options.ends } }.run().frames
+  rings = List.filled_by(path.size, at => {
+    leaving = if at < path.size - 1 { at } else if is_loop { 0 } else { at - 1 }
+    LevelRing {
+      tangent: frames[at].tangent,
+      upright: job.options.up.cross(frames[at].tangent),
+      direction: (path[leaving + 1] - path[leaving]).normalize_or_zero(),
+      is_steep: is_steep_after(job, distinct[leaving].frame_before),
+    }
+  })
+
+  axes = level_x_axes(rings, is_loop)
+  var added = if axes[0] == rings[0].upright { 0.0 } else { pi }, at = 0
+  for edit place in places {
+    if place.point != path[at] {
+      added += spin_over(rings[at..at + 2], axes[at], axes[at + 1])
+      at += 1
     }
 
-    places[at].twist += added
+    place.twist += added
   }
 }
 

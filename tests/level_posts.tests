@@ -1,9 +1,9 @@
-// Level tubes with rings that are vertical, where every angle is level.
+// Level tubes with rings that are vertical, where every angle is level, or that go over the top.
 import math { pi, tau }
 import random
 import tubes { Ends, Options, Pinch, Profile, Tube, Vec3, sweep }
 import vectors { vec3 }
-import ../src/shapes { GridPoint, grid_path, is_close, path_of, point, spin_between }
+import ../src/shapes { GridPoint, circle, grid_path, is_close, path_of, point, spin_between }
 import ./jobs { between, tubes_per_seed }
 import ./level { is_upright, leveled, rail }
 
@@ -74,6 +74,67 @@ test "a ramp that doubles back is right way up, by a half turn in the positive d
 test "a ramp that very nearly doubles back is level at its bend too" {
   path = [point(0, 0, 0), point(3, 2, 0), vec3(0.0, 4.0, each(1e-7, 1e-4))]
   expect is_upright(leveled(path, Options { bend_radii: [each(0.0, 0.2)] }))
+}
+
+fn hook() -> List<Vec3> {
+  path_of([(0, 0, 0), (3, 0, 0), (3, 2, 0), (1, 2, 0), (0, 2, 0)])
+}
+
+test "a rail that goes up a post and back over itself doesn't flip" {
+  path = if each(false, true) { hook() } else { hook()[..2] + [point(3, 1, 0)] + hook()[2..] }
+  tube = leveled(path, Options { bend_radii: [each(0.0, 0.2)] })
+  expect tube.pinches.is_empty()
+  expect tube.frames.all(frame => is_close(frame.normal, point(0, 0, -1)))
+}
+
+test "a half turn of my own rights a rail that has gone over the top" {
+  tube = leveled(hook(), Options { twists: [0.0, 0.0, pi / 2.0, pi, pi] })
+  expect tube.pinches.is_empty() and is_close(tube.frames[4].binormal, point(0, 1, 0))
+}
+
+test "a rail that has gone over the top is righted at the next winder, which is reported" {
+  tube = leveled(hook() + path_of([(-3, 4, 0), (-3, 5, 1), (0, 7, 1)]))
+  expect tube.frames[4].binormal.y < 0.0 and tube.frames[5..].all(frame => frame.binormal.y > 0.0)
+  expect tube.pinches == [Pinch { index: 4, reason: :over_twisted }]
+}
+
+test "a rail is right way up after a post that leans a little, in any direction" {
+  angle = tau * F64(each(0..36)) / 36.0
+  lean = vec3(0.001 * angle.cos(), 1.0, 0.001 * angle.sin())
+  path = [point(-1, 0, 0), point(0, 0, 0), lean, lean * 2.0, lean * 2.0 + point(0, 0, 1)]
+
+  // The rail may begin with the post.
+  tube = leveled(path[each(0, 1)..])
+  expect is_close(tube.frames[tube.frames.size - 1].binormal, point(0, 1, 0))
+}
+
+test "a rail that starts or ends on a post that leans back over it doesn't twist" {
+  path = [vec3(0.01, -1.0, 0.0), point(0, 0, 0), point(3, 0, 0), vec3(2.99, -1.0, 0.0)]
+  expect leveled(path).frames.all(frame => is_close(frame.normal, point(0, 0, -1)))
+}
+
+test "a loop that starts on a post that leans back is right way up on its stair" {
+  post = [vec3(-0.01, 1.0, 0.0), vec3(-0.02, 2.0, 0.0)]
+  stair = path_of([(9, 2, 0), (9, 1, 9), (-9, 0, 9), (-9, 0, 0), (0, 0, 0)])
+  tube = leveled(post[..] + stair, Options { ends: :looped })
+  expect tube.pinches.is_empty() and tube.frames[1..].all(frame => frame.binormal.y > 0.0)
+}
+
+test "a ring that stands on its edge doesn't twist, even in 32-bit floats" {
+  ring = circle(2.0, each(10, 12, 33, 64)).map(point => {
+    vec3(0.6 * point.x, point.y, 0.8 * point.x).to_f32().to_f64()
+  })
+
+  tube = leveled(ring, Options { ends: each(:capped, :looped) })
+  expect tube.pinches.is_empty()
+  expect tube.frames.all(frame => (frame.normal - tube.frames[0].normal).length() < 1e-4)
+}
+
+test "a loop that goes over the top only once is level, and takes its half turn on the post" {
+  (path, options) = (hook()[..3] + path_of([(-20, 2, 0), (-20, 2, 20)]), Options { ends: :looped })
+  tube = leveled(path, options)
+  expect is_upright(tube) and tube.pinches == [Pinch { index: 1, reason: :over_twisted }]
+  expect leveled(path[..2] + [point(3, 1, 0)] + path[2..], options).pinches.is_empty()
 }
 
 // These have posts, repeats, reversals and straight stretches, in any order.

@@ -25,6 +25,18 @@ test "a level tube is the one that working out each twist by hand would give" (
   for _ in 0..tubes_per_seed { _ = check_against_model(leveled_job(edit rng, ends)) }
 }
 
+// The test above would say little if the tubes stopped having these.
+test "the random tubes include some that go over the top" {
+  var rng = random.new(1)
+  jobs = List.filled_by(1000, _ => leveled_job(edit rng, :capped))
+  count = jobs.count(job => {
+    tube = sweep(job.path, job.profile, Options { ..job.options, twists: [] })
+    tube.frames.any(frame => frame.binormal.dot(job.options.up) < 0.0)
+  })
+
+  expect count >= 5
+}
+
 test "leveling moves no frame, and changes no radius or count" (seed: u32, ends: Ends) {
   var rng = random.new(seed)
   for _ in 0..tubes_per_seed {

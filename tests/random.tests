@@ -215,7 +215,7 @@ test "a tube's shape doesn't depend on its units" (seed: u32, ends: Ends) {
 test "the most extreme numbers give a finite mesh" (seed: u32, ends: Ends) {
   var rng = random.new(seed)
   extremes = [0.0, 5e-324, 1e-200, 1.0, 1e88, 1e100]
-  repeat_distance = extremes[each(0..6)]
+  (repeat_distance, keep_level) = (extremes[each(0..6)], each(false, true))
   for _ in 0..tubes_per_seed {
     numbers =
       List.filled_by(26, _ => extremes[rng.below(6)] * if rng.chance(0.5) { 1.0 } else { -1.0 })
@@ -226,6 +226,7 @@ test "the most extreme numbers give a finite mesh" (seed: u32, ends: Ends) {
       twists: copy numbers[20..25],
       miter_limit: max(numbers[25], 1.0),
       repeat_distance,
+      keep_level,
     }
 
     profile = Profile.circle(extremes[2 + rng.below(4)], 5)

@@ -194,7 +194,7 @@ test "the most extreme numbers give a finite rounded mesh" (seed: u32, ends: End
 
   // Neighbors in this list make hairpins, and arcs whose pieces are about as short as they may be.
   extremes = [0.0, 5e-324, 1e-318, 1e-306, 1e-300, 1e-10, 2e-6, 1.0, 1e88, 1e94, 1e100]
-  largest = each(2, 4, 7, 10)
+  (largest, keep_level) = (each(2, 4, 7, 10), each(false, true))
   for _ in 0..tubes_per_seed {
     numbers = List.filled_by(30, _ => {
       extremes[rng.between(0, largest)] * if rng.chance(0.5) { 1.0 } else { -1.0 }
@@ -207,6 +207,7 @@ test "the most extreme numbers give a finite rounded mesh" (seed: u32, ends: End
       twists: copy numbers[20..25],
       bend_radii: numbers[25..].map(number => number.abs()),
       arc_step: between(edit rng, 0.1, pi),
+      keep_level,
     }
 
     job = Job { path, profile: Profile.circle(extremes[rng.between(3, 10)], 5), options }
