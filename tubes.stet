@@ -16,7 +16,7 @@ import ./src/profile as profiles
 import ./src/repeats { find_runs, starts_run }
 import ./src/rings { add_arc_rings, list_rings }
 import ./src/route { round_corners }
-import ./src/spine { trace_joints }
+import ./src/spine { is_in_place, trace_joints }
 import ./src/surface { build_mesh, max_ring_vertices }
 import ./src/triangles { fewest_rings }
 import ./src/twist { apply_twist }
@@ -127,6 +127,19 @@ pub fn sweep(path: [Vec3], profile: Profile, options: Options = Options {}) -> T
   claim if succeeds and not is_closed {
     identical(result.frames[0].origin, path[0])
       and identical(result.frames[path.size - 1].origin, path[starts[starts.size - 1]])
+  }
+
+  // Leveling and twist only spin the rings about the path, since nothing here depends on them.
+  spec runs_of_path = find_runs(path, is_closed, options.repeat_distance)
+  spec fitted = fit_arcs(path, starts, is_closed, options.bend_radii, options.arc_step)
+  spec rounded = round_corners(path, starts, is_closed, fitted)
+  spec unspun = trace_joints(rounded.points, is_closed, options.up)
+
+  claim if succeeds {
+    every at, run in runs_of_path.run_of {
+      is_in_place(result.frames[at], unspun[rounded.stretches[run].start].frame)
+        and identical(result.bend_radii[at], fitted[run].radius)
+    }
   }
 
   check_input(path, options)

@@ -2,7 +2,7 @@
 import math { pi }
 import ./geometry { Vec3, unit }
 import ./route { Stretch }
-import ./spine { Joint, loop_mismatch, spun, upright_tolerance }
+import ./spine { Joint, is_in_place, loop_mismatch, spun, upright_tolerance }
 import ./twist { break_tie, shortest_turn }
 
 // A segment with a greater pitch than this is steep, and isn't part of a stair or a ramp.
@@ -22,7 +22,7 @@ data Mark { joint: Int, angle: F64 }
 
 // Takes joints whose frames don't spin, and gives each the twist that takes it to the next.
 pub fn level_joints(edit joints: [Joint], stretches: [Stretch], is_loop: Bool, up: Vec3) {
-  claim every at, joint in joints { identical(joint.frame.origin, (old joints)[at].frame.origin) }
+  claim every at, joint in joints { is_in_place(joint.frame, (old joints)[at].frame) }
 
   upward = unit(up) else panic("up was checked")
   is_steep = find_steep_joints(joints, stretches, upward)

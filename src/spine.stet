@@ -31,6 +31,11 @@ pub data Joint {
   frame: Frame,
 }
 
+// Whether two frames differ by no more than a spin.
+pub spec fn is_in_place(a: Frame, b: Frame) -> Bool {
+  identical(a.origin, b.origin) and identical(a.tangent, b.tangent)
+}
+
 // Spins the frame about its tangent, from the normal toward the binormal.
 pub fn spun(frame: Frame, angle: F64) -> Frame {
   normal = frame.normal * angle.cos_full_range() + frame.binormal * angle.sin_full_range()

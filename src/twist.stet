@@ -1,7 +1,7 @@
 // Spins the frames about the path, to follow the caller's twist and to close a loop.
 import math { pi, tau }
 import ./route { Stretch }
-import ./spine { Joint, loop_mismatch, spun }
+import ./spine { Joint, is_in_place, loop_mismatch, spun }
 
 // Angles this near to a half turn, or to no twist, are taken for it where rounding would otherwise
 // decide which way a loop turns.
@@ -19,7 +19,7 @@ pub fn apply_twist(
 ) {
   require stretches.size >= 2
 
-  claim every at, joint in joints { identical(joint.frame.origin, (old joints)[at].frame.origin) }
+  claim every at, joint in joints { is_in_place(joint.frame, (old joints)[at].frame) }
 
   // How far each stretch is asked to turn.
   last = stretches.size - 1
