@@ -4,7 +4,7 @@ pub module
 
 import ./src/arc_rules { is_short_of_radius }
 import ./src/arcs { count_added_bends, fit_arcs }
-import ./src/edges { indexes_below, is_watertight }
+import ./src/edges { indexes_below, is_watertight, triangle_count }
 import ./src/geometry { distance }
 import ./src/input_rules { is_true_of, is_valid }
 import ./src/level { level_joints }
@@ -14,7 +14,7 @@ import ./src/options as sweep_options { check_input }
 import ./src/pinches { comes_before, find_pinches }
 import ./src/profile as profiles
 import ./src/repeats { find_runs, starts_run }
-import ./src/rings { add_arc_rings, list_rings }
+import ./src/rings { add_arc_rings, count_with_arcs, list_rings }
 import ./src/route { round_corners }
 import ./src/spine { is_in_place, trace_joints }
 import ./src/surface { build_mesh, max_ring_vertices }
@@ -140,6 +140,15 @@ pub fn sweep(path: [Vec3], profile: Profile, options: Options = Options {}) -> T
       is_in_place(result.frames[at], unspun[rounded.stretches[run].start].frame)
         and identical(result.bend_radii[at], fitted[run].radius)
     }
+  }
+
+  claim if succeeds {
+    given = if options.scales.is_empty() { List.filled(path.size, 1.0) } else { options.scales }
+    at_frames = list_rings(runs_of_path.run_of, given, is_closed)
+    count = count_with_arcs(at_frames, rounded.stretches, rounded.points.size)
+    sides = profile.corners.size
+    result.mesh.triangles.size == triangle_count(count, sides, options.ends)
+      and result.mesh.positions.size == count * sides + if options.ends is :capped { 2 } else { 0 }
   }
 
   check_input(path, options)

@@ -36,12 +36,16 @@ pub fn add_arc_rings(
   joints: [Joint],
   scales: [F64],
 ) -> List<Ring> {
+  claim result.size == count_with_arcs(old rings, stretches, joints.size)
+
   if joints.size == stretches.size { return rings }
 
   tolerance = tolerance_of(scales)
   var all = List<Ring>()
   all.reserve(rings.size + joints.size - stretches.size)
   for at, ring in rings {
+    invariant all.size == count_up_to(rings, stretches, at)
+
     (stretch, next) = (stretches[ring.joint], rings[after(at, rings.size)])
     all.push(Ring { joint: stretch.start, scale: ring.scale })
     if next.joint == ring.joint { continue }
@@ -57,6 +61,19 @@ pub fn add_arc_rings(
   }
 
   all
+}
+
+// How many rings that makes, which doesn't depend on how the joints' frames are spun.
+pub spec fn count_with_arcs(rings: [Ring], stretches: [Stretch], joint_count: Int) -> Int {
+  if joint_count == stretches.size { rings.size } else { count_up_to(rings, stretches, rings.size) }
+}
+
+spec fn count_up_to(rings: [Ring], stretches: [Stretch], end: Int) -> Int {
+  ring = rings.get(end - 1) else return 0
+  stretch = stretches.get(ring.joint) else return 0
+  is_step = rings[if end == rings.size { 0 } else { end }].joint == ring.joint
+  count_up_to(rings, stretches, end - 1)
+    + if is_step { 1 } else { max(1, stretch.end - stretch.start) }
 }
 
 fn tolerance_of(scales: [F64]) -> F64 { (scales.max() else 0.0) * rounding_share }

@@ -1,5 +1,5 @@
 // Builds the mesh, by placing the profile at each ring.
-import ./edges { indexes_below, is_watertight }
+import ./edges { indexes_below, is_watertight, triangle_count }
 import ./geometry { Vec2, Vec3, rescaled, rounding_share }
 import ./mesh { Mesh }
 import ./miter { Miter }
@@ -25,6 +25,9 @@ pub fn build_mesh(
     is_watertight(result.triangles) and result.triangles.size > 0
   }
 
+  claim result.positions.size
+    == rings.size * profile.corners.size + if options.ends is :capped { 2 } else { 0 }
+  claim result.triangles.size == triangle_count(rings.size, profile.corners.size, options.ends)
   claim indexes_below(result.triangles, result.positions.size)
   claim result.triangle_normals.size == result.triangles.size
   claim indexes_below(result.triangle_normals, result.normals.size)
