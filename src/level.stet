@@ -31,17 +31,28 @@ pub fn level_joints(edit joints: [Joint], stretches: [Stretch], is_loop: Bool, u
 
   // This ring is right way up, and decides for the rest. A post's would go by how it leans.
   start = upright.find_where(mark => not is_steep[mark.joint]) else 0
-  count = joints.size
-  mismatch = if is_loop { loop_mismatch(joints[count - 1], joints[0]) } else { 0.0 }
+  mismatch = if is_loop { loop_mismatch(joints[joints.size - 1], joints[0]) } else { 0.0 }
   marks = if is_loop {
     around_loop(upright, start, is_steep, mismatch)
   } else {
     end_to_end(upright, start, is_steep)
   }
 
+  spin_to(edit joints, marks, mismatch)
+}
+
+// `mismatch` is how far the frames are out when a loop's marks run on past its end.
+fn spin_to(edit joints: [Joint], marks: [Mark], mismatch: F64) {
+  claim every at, joint in joints { is_in_place(joint.frame, (old joints)[at].frame) }
+
+  count = joints.size
   for at in 1..marks.size {
+    invariant every index, joint in joints { is_in_place(joint.frame, (old joints)[index].frame) }
+
     (from, to) = (marks[at - 1], marks[at])
     for position in from.joint..to.joint {
+      invariant every index, joint in joints { is_in_place(joint.frame, (old joints)[index].frame) }
+
       // Equal shares keep each segment of a post to a quarter turn, if it has more than one.
       share = turn_between(from, to) / F64(to.joint - from.joint)
       angle = from.angle + share * F64(position - from.joint)
