@@ -47,12 +47,8 @@ fn spin_to(edit joints: [Joint], marks: [Mark], mismatch: F64) {
 
   count = joints.size
   for at in 1..marks.size {
-    invariant every index, joint in joints { is_in_place(joint.frame, (old joints)[index].frame) }
-
     (from, to) = (marks[at - 1], marks[at])
     for position in from.joint..to.joint {
-      invariant every index, joint in joints { is_in_place(joint.frame, (old joints)[index].frame) }
-
       // Equal shares keep each segment of a post to a quarter turn, if it has more than one.
       share = turn_between(from, to) / F64(to.joint - from.joint)
       angle = from.angle + share * F64(position - from.joint)

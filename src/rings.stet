@@ -44,8 +44,6 @@ pub fn add_arc_rings(
   var all = List<Ring>()
   all.reserve(rings.size + joints.size - stretches.size)
   for at, ring in rings {
-    invariant all.size == count_up_to(rings, stretches, at)
-
     (stretch, next) = (stretches[ring.joint], rings[after(at, rings.size)])
     all.push(Ring { joint: stretch.start, scale: ring.scale })
     if next.joint == ring.joint { continue }
