@@ -4,7 +4,7 @@ import math { tau }
 import tubes { Options, Profile, Tube, sweep }
 import vectors { vec3 }
 
-type Shape = knot | handrail | horn | kink
+type Shape = knot | handrail | spiral | horn | kink
 
 // A square bar that's tied in a trefoil, and joins up with itself.
 fn knot() -> Tube {
@@ -31,6 +31,16 @@ fn handrail() -> Tube {
   sweep(path, Profile.circle(0.1, sides: 24), Options { bend_radii: [0.25] })
 }
 
+// A flat rail that goes twice around a spiral stair, and stays level.
+fn spiral() -> Tube {
+  path = List.filled_by(129, at => {
+    turns = F64(at) / 64.0
+    vec3((tau * turns).cos(), 2.8 * turns, (tau * turns).sin())
+  })
+
+  sweep(path, Profile.rectangle(0.12, 0.04), Options { keep_level: true })
+}
+
 // A ram's horn, which twists as it tapers to a tip.
 fn horn() -> Tube {
   progress = List.filled_by(151, at => F64(at) / 150.0)
@@ -51,6 +61,7 @@ fn main() -> u8 {
   tube = match shape {
     :knot => knot()
     :handrail => handrail()
+    :spiral => spiral()
     :horn => horn()
     :kink => kink()
   }
