@@ -42,6 +42,8 @@ pub type PinchReason =
   | faces_cross
   // This corner's arc got a smaller radius than was asked for.
   | radius_cut
+  // Leveling left this end of a flight or a landing upside down, and the twist doesn't right it.
+  | upside_down
 
 Pinch is Shown {
   fn text(self) -> Text {
@@ -53,6 +55,7 @@ Pinch is Shown {
       :folded_step => "the step at point {@index} folds back on itself"
       :faces_cross => "the twist after point {@index} makes the tube's faces cross beside a bend"
       :radius_cut => "the corner at point {@index} has less than its bend radius"
+      :upside_down => "the tube is upside down at point {@index}"
     }
   }
 }

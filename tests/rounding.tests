@@ -12,7 +12,7 @@ fn rounded(path: [Vec3], bend_radii: [F64], options: Options = Options {}) -> Tu
   sweep(path, bar(), Options { ..options, bend_radii })
 }
 
-fn pinches_at(indexes: [Int], reason: PinchReason) -> List<Pinch> {
+pub fn pinches_at(indexes: [Int], reason: PinchReason) -> List<Pinch> {
   indexes.map(index => Pinch { index, reason })
 }
 
