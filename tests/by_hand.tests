@@ -1,9 +1,9 @@
 // A plain model of rounded corners, which does what a caller would have to do without them: work
 // out the arcs, spread the scales and twists over them, and trace each pinch back. It also works
-// out the twist that keeps each ring level.
+// out the twist that keeps each ring level, and where that leaves the tube upside down.
 import math { pi }
 import random
-import tubes { Ends, Options, Pinch, PinchReason, Tube, Vec3 }
+import tubes { Ends, Frame, Options, Pinch, PinchReason, Tube, Vec3 }
 import ../src/shapes { rotate, spin_between }
 import ./jobs { Job, between, random_job }
 
@@ -70,7 +70,15 @@ fn bends_at(job: Job, index: Int) -> List<Vec3> {
 }
 
 // A point of the rounded path. `corner` and `frame_before` are indexes in the caller's.
-data Place { point: Vec3, scale: F64, twist: F64, corner: Int, frame_before: Int }
+data Place {
+  point: Vec3,
+  scale: F64,
+  twist: F64,
+  corner: Int,
+  frame_before: Int,
+  // A level tube's y axis, before the caller's twist.
+  level_y: Vec3 = Vec3.zero(),
+}
 
 // Returns the points from one frame to the next, with both of those.
 fn stretch_between(job: Job, from: Int, to: Int) -> List<Vec3> {
@@ -138,11 +146,14 @@ fn places_of(take job: Job) -> List<Place> {
   places
 }
 
+// How far a direction points above level.
+fn pitch_of(job: Job, direction: Vec3) -> F64 {
+  direction.dot(job.options.up).atan2(direction.cross(job.options.up).length())
+}
+
 fn is_steep_after(job: Job, index: Int) -> Bool {
   job.segments().any(((near, far)) => {
-    (direction, up) = (job.direction(near, far), job.options.up)
-    pitch = direction.dot(up).abs().atan2(direction.cross(up).length())
-    near.index == index and pitch > 70.0.to_radians()
+    near.index == index and pitch_of(job, job.direction(near, far)).abs() > 70.0.to_radians()
   })
 }
 
@@ -221,7 +232,28 @@ fn level_by_hand(job: Job, edit places: List<Place>) {
     }
 
     place.twist += added
+    place.level_y = rings[at].tangent.cross(axes[at]).normalize_or_zero()
   }
+}
+
+fn frame_place(places: [Place], index: Int) -> Int {
+  at = places.find_where(place => place.corner == index and place.frame_before == index)
+  at else panic("each point has a frame")
+}
+
+// Takes the finished frame at each place.
+fn upside_down_by_hand(job: Job, places: [Place], frames: [Frame]) -> List<Pinch> {
+  before_and_after = [places.map(place => place.level_y), frames.map(frame => frame.binormal)]
+  var found = List<Pinch>()
+  for (near, far) in job.segments().filter(((near, _)) => not is_steep_after(job, near.index)) {
+    ends = [near.index, far.index].filter(index => {
+      before_and_after.all(y_axes => pitch_of(job, y_axes[frame_place(places, index)]) < -1e-6)
+    })
+
+    found += ends.map(index => Pinch { index, reason: :upside_down })
+  }
+
+  found
 }
 
 pub fn round_by_hand(job: Job) -> Tube {
@@ -242,6 +274,8 @@ pub fn round_by_hand(job: Job) -> Tube {
     Pinch { ..pinch, index: if is_of_segment { place.frame_before } else { place.corner } }
   })
 
+  if job.options.keep_level { found += upside_down_by_hand(job, places, tube.frames) }
+
   var pinches = List<Pinch>()
   for index in 0..job.path.size {
     if turn_at(job, index) > 0.0 and radius_at(job, index) < asked_at(job, index) * 0.999999 {
@@ -252,10 +286,6 @@ pub fn round_by_hand(job: Job) -> Tube {
   }
 
   firsts = job.path.map(point => job.path.find(point) else panic("the point is in the path"))
-  frames = firsts.map(index => {
-    at = places.find_where(place => place.corner == index and place.frame_before == index)
-    tube.frames[at else panic("each point has a frame")]
-  })
-
+  frames = firsts.map(index => tube.frames[frame_place(places, index)])
   Tube { mesh: tube.mesh, frames, pinches, bend_radii: firsts.map(index => radius_at(job, index)) }
 }
