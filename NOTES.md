@@ -1,8 +1,7 @@
 # Notes
 
 ## Open questions about the spec
-- **Should a level tube be turned right way up after it goes over the top,** as in a vertical ring, or a rail that goes up a post and back over itself? Taken as no. That's no stair or ramp, its x axis is level as it is, and righting it would flip the frame, against rule 2. So it runs on upside down, with nothing reported, and a half turn of my own rights it. The limits of 70° and 160° under "Leveling" are the programmer's choice.
-- **What if a level loop goes over the top only once, and so would come back upside down?** Taken as: it takes the half turn where it went over, which is reported if that's in one segment. The alternative spreads it around the loop, which is then level nowhere.
+None.
 
 ## Rules that must always hold
 1. A capped or looped tube has no holes: every edge belongs to exactly two triangles.
@@ -18,6 +17,7 @@
 11. Rules 1, 3 and 4 hold with any bend radii.
 12. With `keep_level` on and no twist of my own, a rail on a stair or a ramp is level and right way up at every ring.
 13. With `keep_level` off, leveling changes nothing. With it on, the frames' origins and tangents, the bend radii, and the numbers of positions and triangles are the same as with it off.
+14. Leveling never leaves a flight or a landing upside down without telling me.
 
 ## Other rules
 - A point repeats the last one that wasn't a repeat if they differ by at most 1e-12 of the path's largest coordinate, or are at most the repeat distance apart in a straight line. In a loop, points at the end that are that near the first point repeat it, even if they're as near to the point before them, and take their own repeats with them.
@@ -52,5 +52,5 @@
 - Leveling turns the shorter way from ring to ring, and a half turn, to within 1e-6 radians, goes the positive way. Over-twisting and crossing faces are judged on that and my own twist together. So a ramp that doubles back with no landing is kept right way up, and may be reported.
 - A segment that's pitched at over 70° is steep, and so are the halves of the arcs beside it. A stair or a ramp is a path with no steep segment.
 - A ring whose tangent is within 1e-9 radians of vertical is level at any angle. Where the path is steep that's 1e-4, so that noise in a post doesn't spin it. The turn between the rings on either side of vertical ones is shared equally by the segments between them. A post at an end of the tube doesn't turn.
-- Where the path is steep, the tube goes over the top if staying right way up would take a turn of over 160° from the ring before. At the end of a steep part, it has to take that from the part's start too. The tube is then level but upside down, until the first ring where righting it takes no more than 160°. A loop that would come back upside down doesn't go over that last time.
+- Where the path is steep, the tube goes over the top if staying right way up would take a turn of over 160° from the ring before. At the end of a steep part, it has to take that from the part's start too. The tube is then level but upside down, until the first ring where righting it takes no more than 160°. A loop that would come back upside down doesn't go over that last time, and takes its half turn there.
 - The first ring that isn't steep is right way up. So a tube that starts on a post that leans back over it has its first y axis a little below level.

@@ -11,6 +11,7 @@ import ./src/level { level_joints }
 import ./src/mesh as meshes
 import ./src/miter { miter_at }
 import ./src/options as sweep_options { check_input }
+import ./src/overturns { drop_righted, find_overturns }
 import ./src/pinches { comes_before, find_pinches }
 import ./src/profile as profiles
 import ./src/repeats { find_runs, starts_run }
@@ -44,8 +45,8 @@ pub data Tube {
   // A frame for each point of the path, with its twist and any leveling included. A rounded
   // corner's is at the middle bend of its arc.
   frames: List<Frame>,
-  // The places where the tube folds into itself, narrows or has a radius cut, in the path's order.
-  // The mesh is built all the same.
+  // The places where the tube folds into itself, narrows, has a radius cut or is left upside down,
+  // in the path's order. The mesh is built all the same.
   pinches: List<Pinch>,
   // The radius that each point of the path got, or 0 where there's no corner.
   bend_radii: List<F64>,
@@ -166,13 +167,20 @@ pub fn sweep(path: [Vec3], profile: Profile, options: Options = Options {}) -> T
   route = round_corners(path, runs.starts, is_loop, arcs)
   stretches = route.stretches
   var joints = trace_joints(route.points, is_loop, options.up)
-  if options.keep_level { level_joints(edit joints, stretches, is_loop, options.up) }
+  var overturns = List.filled(stretches.size, false)
+  if options.keep_level {
+    level_joints(edit joints, stretches, is_loop, options.up)
+    overturns = find_overturns(joints, stretches, is_loop, options.up)
+  }
+
   twists = if options.twists.is_empty() { List.filled(path.size, 0.0) } else { options.twists }
   apply_twist(edit joints, stretches, twists, is_loop, runs.closing)
+  drop_righted(edit overturns, joints, stretches, options.up)
   miters = joints.map(joint => miter_at(joint, options.miter_limit))
   rings = add_arc_rings(frame_rings, stretches, joints, scales)
   mesh = build_mesh(rings, joints, miters, profile, options)
-  pinches = find_pinches(mesh, rings, joints, miters, stretches, profile.corners, options.ends)
+  pinches =
+    find_pinches(mesh, rings, joints, miters, stretches, overturns, profile.corners, options.ends)
   Tube {
     mesh,
     frames: runs.run_of.map(run => joints[stretches[run].start].frame),

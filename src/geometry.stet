@@ -12,6 +12,10 @@ pub const max_magnitude = 1e100
 // That's enough to see that a circle computed from 0 to 2π ends where it began.
 pub const rounding_share = 1e-12
 
+// An angle is only past a limit if it's past by more than this many radians, so that rounding
+// doesn't decide for one that's exactly at the limit.
+pub const angle_slack = 1e-6
+
 // Returns false for a NaN too.
 pub fn is_in_range(number: F64) -> Bool { number.abs() <= max_magnitude }
 

@@ -64,11 +64,14 @@ fn spin_to(edit joints: [Joint], marks: [Mark], mismatch: F64) {
 fn find_steep_joints(joints: [Joint], stretches: [Stretch], upward: Vec3) -> List<Bool> {
   var is_steep = List<Bool>()
   for stretch in stretches {
-    direction = joints[stretch.start + stretch.arc.side_bends].outgoing
-    is_steep.grow_to(stretch.end, direction.dot(upward).abs() > steepest_stair.sin())
+    is_steep.grow_to(stretch.end, is_steep_direction(joints[stretch.on_segment()].outgoing, upward))
   }
 
   is_steep
+}
+
+pub fn is_steep_direction(direction: Vec3, upward: Vec3) -> Bool {
+  direction.dot(upward).abs() > steepest_stair.sin()
 }
 
 // Returns the angle that brings each frame's binormal as near to `upward` as it can be, leaving out

@@ -1,4 +1,4 @@
-// Finds where a tube folds into itself or narrows.
+// Finds where a tube folds into itself or narrows, and lists all that's reported of it.
 import math { pi }
 import vectors { vec2 }
 import ./crossings { Band }
@@ -71,6 +71,7 @@ pub fn find_pinches(
   joints: [Joint],
   miters: [Miter],
   stretches: [Stretch],
+  overturns: [Bool],
   corners: [Vec2],
   ends: Ends,
 ) -> List<Pinch> {
@@ -101,7 +102,7 @@ pub fn find_pinches(
   is_sharp = miters.map(miter => miter.is_cut_short)
 
   var pinches = List<Pinch>()
-  for stretch in stretches {
+  for at, stretch in stretches {
     (index, start, end) = (stretch.index, stretch.start, stretch.end)
     if any_in_arc(is_tight, stretch) { pinches.push(Pinch { index, reason: :too_tight }) }
     if any_in_arc(is_sharp, stretch) { pinches.push(Pinch { index, reason: :too_sharp }) }
@@ -113,6 +114,7 @@ pub fn find_pinches(
     if has_folded_step[start] { pinches.push(Pinch { index, reason: :folded_step }) }
     if has_crossing[start..end].has(true) { pinches.push(Pinch { index, reason: :faces_cross }) }
     if stretch.arc.is_cut { pinches.push(Pinch { index, reason: :radius_cut }) }
+    if overturns[at] { pinches.push(Pinch { index, reason: :upside_down }) }
   }
 
   pinches

@@ -21,6 +21,9 @@ pub fn Stretch.length(self, joints: [Joint]) -> F64 {
   joints[@start..@end].sum(joint => joint.length)
 }
 
+// Returns the route's point from which it runs along what's left of the caller's segment.
+pub fn Stretch.on_segment(self) -> Int { @start + @arc.side_bends }
+
 // There's a stretch for each point of the path that isn't a repeat.
 pub data Route { points: List<Vec3>, stretches: List<Stretch> }
 

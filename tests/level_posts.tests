@@ -76,6 +76,10 @@ test "a ramp that very nearly doubles back is level at its bend too" {
   expect is_upright(leveled(path, Options { bend_radii: [each(0.0, 0.2)] }))
 }
 
+fn upside_down_over(first: Int, last: Int) -> List<Pinch> {
+  List.filled_by(last - first + 1, at => Pinch { index: first + at, reason: :upside_down })
+}
+
 fn hook() -> List<Vec3> {
   path_of([(0, 0, 0), (3, 0, 0), (3, 2, 0), (1, 2, 0), (0, 2, 0)])
 }
@@ -83,7 +87,7 @@ fn hook() -> List<Vec3> {
 test "a rail that goes up a post and back over itself doesn't flip" {
   path = if each(false, true) { hook() } else { hook()[..2] + [point(3, 1, 0)] + hook()[2..] }
   tube = leveled(path, Options { bend_radii: [each(0.0, 0.2)] })
-  expect tube.pinches.is_empty()
+  expect tube.pinches == upside_down_over(path.size - 3, path.size - 1)
   expect tube.frames.all(frame => is_close(frame.normal, point(0, 0, -1)))
 }
 
@@ -95,7 +99,8 @@ test "a half turn of my own rights a rail that has gone over the top" {
 test "a rail that has gone over the top is righted at the next winder, which is reported" {
   tube = leveled(hook() + path_of([(-3, 4, 0), (-3, 5, 1), (0, 7, 1)]))
   expect tube.frames[4].binormal.y < 0.0 and tube.frames[5..].all(frame => frame.binormal.y > 0.0)
-  expect tube.pinches == [Pinch { index: 4, reason: :over_twisted }]
+  expect tube.pinches
+    == upside_down_over(2, 3) + [Pinch { index: 4, reason: :over_twisted }] + upside_down_over(4, 4)
 }
 
 test "a rail is right way up after a post that leans a little, in any direction" {
@@ -121,12 +126,13 @@ test "a loop that starts on a post that leans back is right way up on its stair"
 }
 
 test "a ring that stands on its edge doesn't twist, even in 32-bit floats" {
-  ring = circle(2.0, each(10, 12, 33, 64)).map(point => {
+  (count, first, last) = each((10, 6, 9), (12, 7, 11), (33, 18, 31), (64, 36, 60))
+  ring = circle(2.0, count).map(point => {
     vec3(0.6 * point.x, point.y, 0.8 * point.x).to_f32().to_f64()
   })
 
   tube = leveled(ring, Options { ends: each(:capped, :looped) })
-  expect tube.pinches.is_empty()
+  expect tube.pinches == upside_down_over(first, last)
   expect tube.frames.all(frame => (frame.normal - tube.frames[0].normal).length() < 1e-4)
 }
 

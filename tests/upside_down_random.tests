@@ -5,7 +5,7 @@ import ../src/shapes { point }
 import ./jobs { tubes_per_seed }
 import ./level { leveled }
 
-// It has posts, returns, switchbacks and reversals, but no repeats. Only its posts are steep.
+// It has posts, returns, switchbacks and reversals, but no repeats.
 fn random_rail(edit rng: random.Rng) -> List<Vec3> {
   (count, depth) = (rng.between(3, 9), rng.between(0, 2))
   var path: List<Vec3> = [Vec3.zero()]
@@ -21,7 +21,10 @@ fn random_rail(edit rng: random.Rng) -> List<Vec3> {
 fn flights_of(path: [Vec3], ends: Ends) -> List<(Int, Int)> {
   count = if ends is :looped { path.size } else { path.size - 1 }
   segments = List.filled_by(count, at => (at, (at + 1) % path.size))
-  segments.filter(((near, far)) => (path[near].x, path[near].z) != (path[far].x, path[far].z))
+  segments.filter(((near, far)) => {
+    step = path[far] - path[near]
+    step.y.abs().atan2(step.x.hypot(step.z)) < 70.0.to_radians()
+  })
 }
 
 test "the ends of flights and landings that are upside down are reported, and nothing else is" (
