@@ -44,6 +44,8 @@ pub type PinchReason =
   | radius_cut
   // Leveling left this end of a flight or a landing upside down, and the twist doesn't right it.
   | upside_down
+  // The same is true of the middle of the segment after this point, but not of either of its ends.
+  | rolled_over
 
 Pinch is Shown {
   fn text(self) -> Text {
@@ -56,6 +58,7 @@ Pinch is Shown {
       :faces_cross => "the twist after point {@index} makes the tube's faces cross beside a bend"
       :radius_cut => "the corner at point {@index} has less than its bend radius"
       :upside_down => "the tube is upside down at point {@index}"
+      :rolled_over => "the tube is upside down between point {@index} and the next"
     }
   }
 }

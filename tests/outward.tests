@@ -22,7 +22,7 @@ fn is_twist_or_bend_reported(tube: Tube, near: Ring, far: Ring) -> Bool {
   tube.pinches.any(pinch => match pinch.reason {
     :too_tight | :too_sharp => pinch.index == near.index or pinch.index == far.index
     :over_twisted => pinch.index == near.index
-    :no_width | :folded_step | :faces_cross | :radius_cut | :upside_down => false
+    :no_width | :folded_step | :faces_cross | :radius_cut | :upside_down | :rolled_over => false
   })
 }
 

@@ -191,7 +191,8 @@ test "the random tubes include each common pinch, and steps and tips with none" 
   jobs = List.filled_by(500, _ => random_job(edit rng, :capped))
   reasons = jobs.flat_map(job => job.run().pinches.map(pinch => pinch.reason))
   expect PinchReason.all.all(
-    reason => reason is :faces_cross | :radius_cut | :upside_down or reasons.has(reason)
+    reason => reason is :faces_cross | :radius_cut | :upside_down | :rolled_over
+      or reasons.has(reason)
   )
 
   sound = jobs.filter(job => job.run().pinches.is_empty())

@@ -35,7 +35,9 @@ test "the random tubes include each common pinch at a rounded corner, and tubes 
     tube.pinches.filter(pinch => tube.bend_radii[pinch.index] > 0.0).map(pinch => pinch.reason)
   })
 
-  expect PinchReason.all.all(reason => reason is :faces_cross | :upside_down or reasons.has(reason))
+  expect PinchReason.all.all(
+    reason => reason is :faces_cross | :upside_down | :rolled_over or reasons.has(reason)
+  )
   expect results.count(tube => tube.pinches.is_empty()) >= 5
 }
 

@@ -88,3 +88,25 @@ test "a half turn that's taken off where the reports end rights the whole rail" 
   tube = leveled(path, Options { twists })
   expect tube.pinches.is_empty() and is_about(tube.frames[7].binormal, vec3(-0.55470, 0.83205, 0.0))
 }
+
+// Three flights with no landings. The middle one rises by 2, and the others by `rise`.
+fn zigzag(rise: Int) -> List<Vec3> {
+  path_of([(0, 0, 0), (3, rise, 0), (0, rise + 2, 0), (3, 2 * rise + 2, 0)])
+}
+
+test "a zigzag's middle flight is reported, though no frame is upside down" {
+  tube = leveled(zigzag(each(1, 2)))
+  expect tube.frames.all(
+    frame => is_close(frame.normal, point(0, 0, -1)) and frame.binormal.y >= 0.0
+  )
+  expect tube.pinches == pinches_at([1], :rolled_over)
+  expect "{tube.pinches[0]}" == "the tube is upside down between point 1 and the next"
+}
+
+test "a zigzag isn't reported if it's rounded, righted by my own twist, or not kept level" {
+  path = zigzag(each(1, 2))
+  expect leveled(path, Options { bend_radii: [0.2] }).pinches
+    .all(pinch => pinch.reason is :over_twisted)
+  expect leveled(path, Options { twists: List.filled(4, pi) }).pinches.is_empty()
+  expect sweep(path, rail()).pinches.is_empty()
+}
