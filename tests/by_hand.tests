@@ -4,7 +4,7 @@
 import math { pi }
 import random
 import tubes { Ends, Frame, Options, Pinch, PinchReason, Tube, Vec3 }
-import ../src/shapes { rotate, spin_between }
+import ../src/shapes { rotate, spin_between, turn_with }
 import ./jobs { Job, between, random_job }
 
 // Its radii go from too tight for the profile to too large for the path.
@@ -241,19 +241,33 @@ fn frame_place(places: [Place], index: Int) -> Int {
   at else panic("each point has a frame")
 }
 
-// Takes the finished frame at each place.
-fn upside_down_by_hand(job: Job, places: [Place], frames: [Frame]) -> List<Pinch> {
+// Takes the finished frame at each place, and the other pinches.
+fn add_upside_down(edit found: List<Pinch>, job: Job, places: [Place], frames: [Frame]) {
   before_and_after = [places.map(place => place.level_y), frames.map(frame => frame.binormal)]
-  var found = List<Pinch>()
   for (near, far) in job.segments().filter(((near, _)) => not is_steep_after(job, near.index)) {
     ends = [near.index, far.index].filter(index => {
       before_and_after.all(y_axes => pitch_of(job, y_axes[frame_place(places, index)]) < -1e-6)
     })
 
     found += ends.map(index => Pinch { index, reason: :upside_down })
-  }
+    if not ends.is_empty() or found.has(Pinch { index: near.index, reason: :over_twisted }) {
+      continue
+    }
 
-  found
+    // What's left of the segment runs from one corner's last place to the next one's first.
+    var at = frame_place(places, near.index)
+    while places[at + 1].corner == near.index { at += 1 }
+    is_rolled_over = before_and_after.all(y_axes => {
+      seen = [at, at + 1].map(
+        end => turn_with(y_axes[end], frames[end].tangent, job.direction(near, far))
+      )
+      pitch_of(job, seen[0] + seen[1]) < -1e-6
+    })
+
+    if is_rolled_over {
+      found.push(Pinch { index: near.index, reason: :rolled_over })
+    }
+  }
 }
 
 pub fn round_by_hand(job: Job) -> Tube {
@@ -274,7 +288,7 @@ pub fn round_by_hand(job: Job) -> Tube {
     Pinch { ..pinch, index: if is_of_segment { place.frame_before } else { place.corner } }
   })
 
-  if job.options.keep_level { found += upside_down_by_hand(job, places, tube.frames) }
+  if job.options.keep_level { add_upside_down(edit found, job, places, tube.frames) }
 
   var pinches = List<Pinch>()
   for index in 0..job.path.size {

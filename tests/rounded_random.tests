@@ -73,7 +73,7 @@ fn center_line(job: Job) -> List<Vec3> {
   )
 }
 
-fn lies_between(point: Vec3, start: Vec3, end: Vec3) -> Bool {
+pub fn lies_between(point: Vec3, start: Vec3, end: Vec3) -> Bool {
   share = (point - start).dot(end - start) / (end - start).length_squared()
   is_close(point, start.mix(end, share.clamp(0.0, 1.0)))
 }
