@@ -1,7 +1,7 @@
 # Notes
 
 ## Open questions about the spec
-None.
+- **How should a flight be reported if it's upside down, but the frames at its ends aren't?** The middle flight of the level zigzag (0,0,0), (3,1,0), (0,3,0), (3,4,0) is one. The owner's rule for `:upside_down` goes by frames and so leaves it out, but rule 14 says that I'm told. Taken as: `:upside_down` is just as the owner wrote it, and such a flight gets a reason of its own, `:rolled_over`. The alternative is one reason for both.
 
 ## Rules that must always hold
 1. A capped or looped tube has no holes: every edge belongs to exactly two triangles.

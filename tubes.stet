@@ -11,7 +11,7 @@ import ./src/level { level_joints }
 import ./src/mesh as meshes
 import ./src/miter { miter_at }
 import ./src/options as sweep_options { check_input }
-import ./src/overturns { drop_righted, find_overturns }
+import ./src/overturns { Overturn, drop_righted, find_overturns }
 import ./src/pinches { comes_before, find_pinches }
 import ./src/profile as profiles
 import ./src/repeats { find_runs, starts_run }
@@ -167,10 +167,10 @@ pub fn sweep(path: [Vec3], profile: Profile, options: Options = Options {}) -> T
   route = round_corners(path, runs.starts, is_loop, arcs)
   stretches = route.stretches
   var joints = trace_joints(route.points, is_loop, options.up)
-  var overturns = List.filled(stretches.size, false)
+  var overturns = List.filled(stretches.size, Overturn {})
   if options.keep_level {
     level_joints(edit joints, stretches, is_loop, options.up)
-    overturns = find_overturns(joints, stretches, is_loop, options.up)
+    overturns = find_overturns(joints, stretches, options.up)
   }
 
   twists = if options.twists.is_empty() { List.filled(path.size, 0.0) } else { options.twists }

@@ -2,31 +2,44 @@
 import ./geometry { Vec3, angle_slack, unit }
 import ./level { is_steep_direction }
 import ./route { Stretch }
-import ./spine { Frame, Joint }
+import ./spine { Frame, Joint, midway_frame }
 import ./triangles { before }
 
-// Returns whether each stretch's frame is upside down, at an end of a segment that isn't steep.
+// Where a stretch is upside down. Only the ends and middles of segments that aren't steep count.
+pub data Overturn {
+  at_frame: Bool = false,
+  // Between two switchbacks, a whole flight can be upside down though its frames aren't.
+  midway: Bool = false,
+}
+
 // Takes joints that are leveled, but don't have the caller's twist yet.
-pub fn find_overturns(
-  joints: [Joint],
-  stretches: [Stretch],
-  is_loop: Bool,
-  up: Vec3,
-) -> List<Bool> {
+pub fn find_overturns(joints: [Joint], stretches: [Stretch], up: Vec3) -> List<Overturn> {
   upward = unit(up) else panic("up was checked")
-  is_flight =
-    stretches.map(stretch => not is_steep_direction(joints[stretch.on_segment()].outgoing, upward))
+  is_flight = stretches.map(stretch => {
+    // The end of an open path has no length.
+    segment = joints[stretch.on_segment()]
+    segment.length > 0.0 and not is_steep_direction(segment.outgoing, upward)
+  })
+
   List.filled_by(stretches.size, at => {
-    follows_flight = (is_loop or at > 0) and is_flight[before(at, stretches.size)]
-    (follows_flight or is_flight[at]) and is_upside_down(joints[stretches[at].start].frame, upward)
+    stretch = stretches[at]
+    is_beside_flight = is_flight[at] or is_flight[before(at, stretches.size)]
+    Overturn {
+      at_frame: is_beside_flight and is_upside_down(joints[stretch.start].frame, upward),
+      midway: is_flight[at] and is_upside_down(midway_frame(joints[stretch.on_segment()]), upward),
+    }
   })
 }
 
 // Takes the joints again, once they have the caller's twist.
-pub fn drop_righted(edit overturns: [Bool], joints: [Joint], stretches: [Stretch], up: Vec3) {
+pub fn drop_righted(edit overturns: [Overturn], joints: [Joint], stretches: [Stretch], up: Vec3) {
   upward = unit(up) else panic("up was checked")
   for at, stretch in stretches {
-    overturns[at] = overturns[at] and is_upside_down(joints[stretch.start].frame, upward)
+    Overturn { at_frame, midway } = overturns[at]
+    overturns[at] = Overturn {
+      at_frame: at_frame and is_upside_down(joints[stretch.start].frame, upward),
+      midway: midway and is_upside_down(midway_frame(joints[stretch.on_segment()]), upward),
+    }
   }
 }
 

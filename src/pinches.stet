@@ -5,6 +5,7 @@ import ./crossings { Band }
 import ./geometry { Vec2, rounding_share }
 import ./mesh { Mesh }
 import ./miter { Miter }
+import ./overturns { Overturn }
 import ./profile { side_direction }
 import ./rings { Ring }
 import ./route { Stretch }
@@ -74,7 +75,7 @@ pub fn find_pinches(
   joints: [Joint],
   miters: [Miter],
   stretches: [Stretch],
-  overturns: [Bool],
+  overturns: [Overturn],
   corners: [Vec2],
   ends: Ends,
 ) -> List<Pinch> {
@@ -109,15 +110,18 @@ pub fn find_pinches(
     (index, start, end) = (stretch.index, stretch.start, stretch.end)
     if any_in_arc(is_tight, stretch) { pinches.push(Pinch { index, reason: :too_tight }) }
     if any_in_arc(is_sharp, stretch) { pinches.push(Pinch { index, reason: :too_sharp }) }
-    if joints[start..end].any(is_over_twisted) {
-      pinches.push(Pinch { index, reason: :over_twisted })
-    }
-
+    has_over_twist = joints[start..end].any(is_over_twisted)
+    if has_over_twist { pinches.push(Pinch { index, reason: :over_twisted }) }
     if any_in_arc(has_no_width, stretch) { pinches.push(Pinch { index, reason: :no_width }) }
     if has_folded_step[start] { pinches.push(Pinch { index, reason: :folded_step }) }
     if has_crossing[start..end].has(true) { pinches.push(Pinch { index, reason: :faces_cross }) }
     if stretch.arc.is_cut { pinches.push(Pinch { index, reason: :radius_cut }) }
-    if overturns[at] { pinches.push(Pinch { index, reason: :upside_down }) }
+
+    (own, next) = (overturns[at], overturns[after(at, stretches.size)])
+    if own.at_frame { pinches.push(Pinch { index, reason: :upside_down }) }
+    if own.midway and not (own.at_frame or next.at_frame or has_over_twist) {
+      pinches.push(Pinch { index, reason: :rolled_over })
+    }
   }
 
   pinches

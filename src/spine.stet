@@ -42,6 +42,14 @@ pub fn spun(frame: Frame, angle: F64) -> Frame {
   frame_of(frame.origin, frame.tangent, normal)
 }
 
+// Returns the frame halfway along the segment that starts at a joint.
+pub fn midway_frame(joint: Joint) -> Frame {
+  (frame, direction) = (joint.frame, joint.outgoing)
+  middle = frame.origin + direction * (joint.length / 2.0)
+  normal = carry(frame.normal, frame.tangent, direction)
+  spun(frame_of(middle, direction, normal), joint.twist / 2.0)
+}
+
 // Returns the angle by which the last frame of a loop, carried on to the first, would miss it.
 pub fn loop_mismatch(last: Joint, first: Joint) -> F64 {
   on_segment = carry(last.frame.normal, last.frame.tangent, last.outgoing)
