@@ -3,9 +3,12 @@ import math { pi, tau }
 import random
 import tubes { Ends, Options, Pinch, Profile, Tube, Vec3, sweep }
 import vectors { vec3 }
-import ../src/shapes { GridPoint, circle, grid_path, is_close, path_of, point, spin_between }
+import ../src/shapes {
+  GridPoint, circle, grid_path, is_close, path_of, point, sample, spin_between,
+}
 import ./jobs { between, tubes_per_seed }
 import ./level { is_upright, leveled, rail }
+import ./rounding { is_about }
 
 test "a post by itself is left as it is" {
   sign = each(1, -1)
@@ -43,6 +46,27 @@ test "noise in a post doesn't spin it" (seed: u32) {
   post = List.filled_by(20, at => point(0, at, 0) + vec3(rng.normal(), 0.0, rng.normal()) * 1e-6)
   tube = leveled([point(-1, 0, 0)][..] + post + [point(1, 19, 0)])
   expect tube.frames.all(frame => (frame.normal - point(0, 0, -1)).length() < 1e-4)
+}
+
+// Its middle is `bow` out of plumb.
+fn bowed_post(bow: F64) -> List<Vec3> {
+  post = List.filled_by(5, at => vec3(0.0, F64(at) / 4.0, if at == 2 { bow } else { 0.0 }))
+  [point(-1, 0, 0)][..] + post + [point(1, 1, 0)]
+}
+
+test "a post that's a few millimeters out of plumb doesn't spin" {
+  path = bowed_post(each(0.001, 0.009))
+  tube = leveled(path)
+  expect tube.pinches.is_empty() and is_about(tube.frames[3].normal, point(0, 0, -1))
+  for at, frame in sweep(path, rail()).frames {
+    expect is_close(tube.frames[at].normal, frame.normal)
+  }
+}
+
+test "a post that's bowed past the limit is leveled, and so spins" {
+  tube = leveled(bowed_post(0.02))
+  expect tube.pinches.is_empty() and is_about(tube.frames[3].binormal, point(0, 0, -1))
+  expect tube.frames.all(frame => frame.normal.y.abs() < 1e-9)
 }
 
 test "a post that leans by more than noise is leveled" {
@@ -134,6 +158,15 @@ test "a ring that stands on its edge doesn't twist, even in 32-bit floats" {
   tube = leveled(ring, Options { ends: each(:capped, :looped) })
   expect tube.pinches == upside_down_over(first, last)
   expect tube.frames.all(frame => (frame.normal - tube.frames[0].normal).length() < 1e-4)
+}
+
+test "a ring on its edge that leans a little doesn't flip at its sides" {
+  ring = sample(64, a => vec3(a.cos(), a.sin(), 0.001 * a.sin()))
+  tube = leveled(ring, Options { ends: :looped })
+  expect tube.frames.all(frame => frame.normal.z > 1.0.to_radians().cos())
+  expect is_about(tube.frames[16].binormal, point(0, 1, 0))
+  expect is_about(tube.frames[48].binormal, point(0, -1, 0))
+  expect tube.pinches == upside_down_over(36, 60)
 }
 
 test "a loop that goes over the top only once is level, and takes its half turn on the post" {
