@@ -16,6 +16,11 @@ pub fn path_of(points: [(Int, Int, Int)]) -> List<Vec3> {
 
 pub fn grid_path(points: [GridPoint]) -> List<Vec3> { points.map(((x, y, z)) => point(x, y, z)) }
 
+// The direction that's `bearing` around from x toward z, and `pitch` above level.
+pub fn heading(bearing: F64, pitch: F64) -> Vec3 {
+  vec3(bearing.cos() * pitch.cos(), pitch.sin(), bearing.sin() * pitch.cos())
+}
+
 // Samples a curve at `count` angles from 0 up to, but not including, a full turn.
 pub fn sample(count: Int, curve: fn(F64) -> Vec3) -> List<Vec3> {
   List.filled_by(count, at => curve(tau * F64(at) / F64(count)))

@@ -4,7 +4,7 @@ import random
 import tubes { Ends, Options, Pinch, Profile, Tube, Vec3, sweep }
 import vectors { vec3 }
 import ../src/shapes {
-  GridPoint, circle, grid_path, is_close, path_of, point, sample, spin_between,
+  GridPoint, circle, grid_path, heading, is_close, path_of, point, sample, spin_between,
 }
 import ./jobs { between, tubes_per_seed }
 import ./level { is_upright, leveled, rail }
@@ -18,8 +18,8 @@ test "a post by itself is left as it is" {
 }
 
 test "the posts at a rail's ends don't twist, whichever way it heads" {
-  heading = tau * F64(each(0..12)) / 12.0
-  (run, side) = (vec3(heading.cos(), 0.0, heading.sin()), vec3(heading.sin(), 0.0, -heading.cos()))
+  bearing = tau * F64(each(0..12)) / 12.0
+  (run, side) = (heading(bearing, 0.0), vec3(bearing.sin(), 0.0, -bearing.cos()))
   path = path_of([(0, -2, 0), (0, -1, 0), (0, 0, 0)]) + [run, run - point(0, 1, 0)]
   tube = leveled(path, Options { bend_radii: [each(0.0, 0.2)] })
   expect tube.pinches.is_empty() and tube.frames.all(frame => is_close(frame.normal, side))
@@ -63,6 +63,29 @@ test "a post that's a few millimeters out of plumb doesn't spin" {
   }
 }
 
+test "a post that wanders within 0.02 radians of plumb turns as a plumb one does" (seed: u32) {
+  var rng = random.new(seed)
+  for _ in 0..tubes_per_seed {
+    var path = path_of([(-1, 0, 0), (0, 0, 0)])
+    for _ in 0..rng.between(2, 8) {
+      lean = if rng.chance(0.3) { 0.02 } else { between(edit rng, 0.0, 0.02) }
+      path.push(path[path.size - 1] + heading(tau * rng.float(), pi / 2.0 - lean))
+    }
+
+    var plumb = path[..1] + path[1..].map(point => vec3(0.0, point.y, 0.0))
+    if rng.chance(0.7) {
+      flight = heading(between(edit rng, -2.5, 2.5), rng.float() / 2.0)
+      path.push(path[path.size - 1] + flight)
+      plumb.push(plumb[plumb.size - 1] + flight)
+    }
+
+    frames = leveled(path).frames
+    for at, frame in leveled(plumb).frames {
+      expect (frames[at].normal - frame.normal).length() < 0.05
+    }
+  }
+}
+
 test "a post that's bowed past the limit is leveled, and so spins" {
   tube = leveled(bowed_post(0.02))
   expect tube.pinches.is_empty() and is_about(tube.frames[3].binormal, point(0, 0, -1))
@@ -96,7 +119,7 @@ test "a ramp that doubles back is right way up, by a half turn in the positive d
 }
 
 test "a ramp that very nearly doubles back is level at its bend too" {
-  path = [point(0, 0, 0), point(3, 2, 0), vec3(0.0, 4.0, each(1e-7, 1e-4))]
+  path = [point(0, 0, 0), point(3, 2, 0), vec3(0.0, 4.0, each(1e-7, 1e-4, 0.05))]
   expect is_upright(leveled(path, Options { bend_radii: [each(0.0, 0.2)] }))
 }
 
@@ -167,6 +190,19 @@ test "a ring on its edge that leans a little doesn't flip at its sides" {
   expect is_about(tube.frames[16].binormal, point(0, 1, 0))
   expect is_about(tube.frames[48].binormal, point(0, -1, 0))
   expect tube.pinches == upside_down_over(36, 60)
+}
+
+test "such a ring doesn't spin, wherever its points fall and whichever way it faces" (seed: u32) {
+  var rng = random.new(seed)
+  for _ in 0..tubes_per_seed {
+    (bearing, lean) = (tau * rng.float(), between(edit rng, -0.001, 0.001))
+    (across, rising) = (heading(bearing, 0.0), heading(bearing + pi / 2.0, pi / 2.0 - lean))
+    phase = if rng.chance(0.5) { 0.0 } else { tau * rng.float() }
+    ring =
+      sample(rng.between(12, 400), a => across * (a + phase).cos() + rising * (a + phase).sin())
+    frames = leveled(ring, Options { ends: :looped }).frames
+    expect frames.all(frame => (frame.normal - frames[0].normal).length() < 0.11)
+  }
 }
 
 test "a loop that goes over the top only once is level, and takes its half turn on the post" {

@@ -25,7 +25,23 @@ test "a level tube is the one that working out each twist by hand would give" (
   for _ in 0..tubes_per_seed { _ = check_against_model(leveled_job(edit rng, ends)) }
 }
 
-// The test above would say little if the tubes stopped having these.
+test "so is one that's nearly vertical along a segment, or at a point" (seed: u32, ends: Ends) {
+  var rng = random.new(seed)
+  for _ in 0..tubes_per_seed {
+    var job = leveled_job(edit rng, ends)
+    (near, far) = job.segments()[rng.below(job.segments().size)]
+    along = if rng.chance(0.5) {
+      job.direction(near, far)
+    } else {
+      job.run().frames[near.index].tangent
+    }
+
+    job.options.up = along + job.options.up * 0.01
+    _ = check_against_model(job)
+  }
+}
+
+// The tests above would say little if the tubes stopped having these.
 test "the random tubes include some that go over the top" {
   var rng = random.new(1)
   jobs = List.filled_by(1000, _ => leveled_job(edit rng, :capped))
