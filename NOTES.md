@@ -51,6 +51,6 @@
 - Before my own twist, the profile's x axis is at right angles to `up` at every ring, including each bend of an arc. My twists are measured from there, and a loop closes them as if it were flat.
 - Leveling turns the shorter way from ring to ring, and a half turn, to within 1e-6 radians, goes the positive way. Over-twisting and crossing faces are judged on that and my own twist together. So a ramp that doubles back with no landing is kept right way up, and may be reported.
 - A segment that's pitched at over 70° is steep, and so are the halves of the arcs beside it. A stair or a ramp is a path with no steep segment.
-- A ring whose tangent is within 1e-9 radians of vertical is level at any angle. Where the path is steep that's 1e-4, so that noise in a post doesn't spin it. The turn between the rings on either side of vertical ones is shared equally by the segments between them. A post at an end of the tube doesn't turn.
+- A ring whose tangent is within 1e-9 radians of vertical is level at any angle. Where the path is steep that's 0.02. A ring between a steep segment and one that isn't goes by the segment after it. The turn between the rings on either side of vertical ones is shared equally by the segments between them. A post at an end of the tube doesn't turn.
 - Where the path is steep, the tube goes over the top if staying right way up would take a turn of over 160° from the ring before. At the end of a steep part, it has to take that from the part's start too. The tube is then level but upside down, until the first ring where righting it takes no more than 160°. A loop that would come back upside down doesn't go over that last time, and takes its half turn there.
 - The first ring that isn't steep is right way up. So a tube that starts on a post that leans back over it has its first y axis a little below level.

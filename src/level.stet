@@ -1,6 +1,6 @@
 // Spins the frames about the path, to keep the profile level.
 import math { pi }
-import ./geometry { Vec3, unit }
+import ./geometry { Vec3, angle_slack, unit }
 import ./route { Stretch }
 import ./spine { Joint, is_in_place, loop_mismatch, spun, upright_tolerance }
 import ./twist { break_tie, shortest_turn }
@@ -9,9 +9,8 @@ import ./twist { break_tie, shortest_turn }
 const steepest_stair = 70.0 * pi / 180.0
 
 // On a steep stretch, a ring that's within this many radians of vertical is level enough at any
-// angle. That's well above the turn that a straight stretch may have, which would otherwise spin
-// it.
-const post_tolerance = 1e-4
+// angle. A measured post is never quite plumb, and leveling it would spin it to face its lean.
+const post_tolerance = 0.02 + angle_slack
 
 // A greater turn than this from ring to ring flips the frame. It's well clear of the turns that a
 // stair makes at a post, after which the rail has to be right way up.
@@ -80,7 +79,7 @@ fn upright_marks(joints: [Joint], is_steep: [Bool], upward: Vec3) -> List<Mark> 
   var marks = List<Mark>()
   for at, joint in joints {
     (x, y) = (upward.dot(joint.frame.normal), upward.dot(joint.frame.binormal))
-    tolerance = if is_steep[at] { post_tolerance } else { upright_tolerance }
+    tolerance = if is_steep[at] { post_tolerance.sin() } else { upright_tolerance }
     if x.hypot(y) > tolerance { marks.push(Mark { joint: at, angle: (-x).atan2(y) }) }
   }
 

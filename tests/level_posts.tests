@@ -92,8 +92,8 @@ test "a post that's bowed past the limit is leveled, and so spins" {
   expect tube.frames.all(frame => frame.normal.y.abs() < 1e-9)
 }
 
-test "a post that leans by more than noise is leveled" {
-  tube = leveled([point(-1, 0, 0), point(0, 0, 0), vec3(0.0, 1.0, 2e-4)])
+test "a post that leans by more than 0.02 radians is leveled" {
+  tube = leveled([point(-1, 0, 0), point(0, 0, 0), vec3(0.0, 1.0, 0.020002.tan())])
   expect is_close(tube.frames[2].normal, point(1, 0, 0))
 }
 
