@@ -97,14 +97,16 @@ fn closing_angle(job: Job) -> F64 {
   (twists, segments) = (job.options.twists, job.segments())
   lengths = segments.map(((near, far)) => length_of(stretch_between(job, near.index, far.index)))
   last = segments.size - 1
-  var limit = 0.0
-  for at, (near, far) in segments[..last] {
-    limit = max(limit, (twists[far.index] - twists[near.index]).abs() / lengths[at] * lengths[last])
+  sizes = segments[..last].map(((near, far)) => (twists[far.index] - twists[near.index]).abs())
+  var by_rate = 0.0, by_size = lengths[last] * sizes.sum() / lengths[..last].sum()
+  for at, size in sizes {
+    by_rate = max(by_rate, size / lengths[at] * lengths[last])
+    by_size = max(by_size, size)
   }
 
   angle = twists[segments[last].0.index]
   gap = twists[0] - angle
-  angle + gap.sin().atan2(gap.cos()).clamp(-limit, limit)
+  angle + gap.sin().atan2(gap.cos()).clamp(-by_rate, by_rate).clamp(-by_size, by_size)
 }
 
 fn places_of(take job: Job) -> List<Place> {

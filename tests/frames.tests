@@ -36,7 +36,10 @@ fn asked_twist(job: Job, near: Ring, far: Ring, length: F64, earlier: [Spin]) ->
 
   // The segment closes a loop that doesn't repeat its first point.
   fastest = earlier.map(spin => spin.asked.abs() / spin.length).max() else 0.0
-  within_half_turn(twists[0] - twists[near.index]).clamp(-fastest * length, fastest * length)
+  largest = earlier.map(spin => spin.asked.abs()).max() else 0.0
+  mean_rate = earlier.sum(spin => spin.asked.abs()) / earlier.sum(spin => spin.length)
+  limit = min(fastest * length, max(largest, mean_rate * length))
+  within_half_turn(twists[0] - twists[near.index]).clamp(-limit, limit)
 }
 
 fn within_half_turn(angle: F64) -> F64 { angle.sin().atan2(angle.cos()) }

@@ -1,8 +1,10 @@
 // Checks the last segment of a twisted loop that doesn't repeat its first point.
-import math { pi }
+import math { pi, tau }
+import random
 import tubes { Options, Vec3, sweep }
 import vectors { vec3 }
-import ../src/shapes { path_of, point, rotate }
+import ../src/shapes { heading, path_of, point, rotate }
+import ./jobs { between, tubes_per_seed }
 import ./level { rail }
 import ./rounding { is_about }
 
@@ -31,4 +33,35 @@ test "a twist that closes by itself is kept, whether it's even by point or by le
   path = each(square_loop(0.1), copy square_loop(1.0)[..7])
   twists = even_twists(path.size, pi / 4.0)
   check_banks(path, twists, twists)
+}
+
+test "however a loop's points are spaced, a twist that doesn't close isn't undone at the seam" (
+  seed: u32,
+) {
+  var rng = random.new(seed)
+  for _ in 0..tubes_per_seed {
+    // Some points are moved back, nearly to the one before.
+    count = rng.between(20, 60)
+    ring = List.filled_by(count, at => {
+      shift = if 0 < at < count - 1 and rng.chance(0.2) {
+        between(edit rng, 0.5, 0.999)
+      } else {
+        0.0
+      }
+
+      heading(tau * (F64(at) - shift) / F64(count), 0.0)
+    })
+
+    step = between(edit rng, -3.0, 3.0) / F64(count)
+    options = Options {
+      ends: :looped,
+      twists: even_twists(count, step),
+      keep_level: rng.chance(0.5),
+    }
+
+    last = sweep(ring, rail(), options).frames[count - 1]
+
+    // The last segment may take one step, and its share of the leftover is less than another.
+    expect last.normal.y.atan2(last.binormal.y).abs() <= 2.0 * step.abs()
+  }
 }
