@@ -23,7 +23,7 @@
 - A point repeats the last one that wasn't a repeat if they differ by at most 1e-12 of the path's largest coordinate, or are at most the repeat distance apart in a straight line. In a loop, points at the end that are that near the first point repeat it, even if they're as near to the point before them, and take their own repeats with them.
 - A profile's corners and a path's scales are compared by that 1e-12 alone, and a scale that's at most 1e-12 of the largest counts as 0.
 - Repeats share the first one's frame, twist, bend radius and pinch index. The exception is the twist of a point that closes a loop, which says how far the last segment turns.
-- If a loop doesn't repeat its first point, its last segment twists toward the first angle, but no faster than its fastest other segment. If that angle is a half turn away, it twists back toward no twist.
+- If a loop doesn't repeat its first point, its last segment twists toward the first angle, but no faster than its fastest other segment. Nor, before the leftover is spread, does it turn more than the greater of the largest turn of any other segment, and its length × the sum of the sizes of their turns ÷ the sum of their lengths. If that angle is a half turn away, it twists back toward no twist.
 - If a loop's leftover twist is within 1e-6 radians of a half turn, it takes the closing total that's nearer to no twist. If the caller's total, with that last segment, is within 1e-6 of 0, it takes the positive one, and so does its mirror image.
 - A loop closes only on a whole turn, and not on a symmetry of its profile, since the frames would jump at the seam. So there are no Möbius strips.
 - A path needs 2 points apart from repeats, and a loop needs 3.

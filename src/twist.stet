@@ -76,11 +76,15 @@ pub fn apply_twist(
 // faster than the other stretches do, so that one that doesn't close isn't undone all at once.
 fn closing_twist(turns: [F64], lengths: [F64], total: F64) -> F64 {
   last = turns.size - 1
-  var limit = 0.0
+  var at_fastest = 0.0, largest = 0.0
   for at in 0..last {
-    limit = max(limit, turns[at].abs() * (lengths[last] / lengths[at]))
+    at_fastest = max(at_fastest, turns[at].abs() * (lengths[last] / lengths[at]))
+    largest = max(largest, turns[at].abs())
   }
 
+  // One short stretch can be very fast, so it only turns further than any other at their mean rate.
+  at_mean = turns[..last].sum(turn => turn.abs()) * (lengths[last] / lengths[..last].sum())
+  limit = min(at_fastest, max(largest, at_mean))
   break_tie(shortest_turn(-total), total).clamp(-limit, limit)
 }
 
