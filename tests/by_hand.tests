@@ -155,7 +155,7 @@ fn pitch_of(job: Job, direction: Vec3) -> F64 {
 
 fn is_steep_after(job: Job, index: Int) -> Bool {
   job.segments().any(((near, far)) => {
-    near.index == index and pitch_of(job, job.direction(near, far)).abs() > 70.0.to_radians()
+    near.index == index and pitch_of(job, job.direction(near, far)).abs() > 70.0.to_radians() + 1e-6
   })
 }
 
@@ -170,7 +170,7 @@ fn spin_over(rings: [LevelRing], from: Vec3, to: Vec3) -> F64 {
 }
 
 fn flips_over(rings: [LevelRing], from: Vec3, to: Vec3) -> Bool {
-  spin_over(rings, from, to).abs() > 160.0.to_radians()
+  spin_over(rings, from, to).abs() > 160.0.to_radians() + 1e-6
 }
 
 // Each ring that isn't vertical is right way up, unless the tube has gone over the top. A loop ends

@@ -1,9 +1,12 @@
 // Checks angles that are exactly at a limit, where rounding mustn't decide the answer.
-import tubes { Vec3 }
+import math { pi, tau }
+import random
+import tubes { Ends, Options, Vec3 }
 import vectors { vec3 }
-import ../src/shapes { is_close, path_of, point }
+import ../src/shapes { heading, is_close, path_of, point, rotate }
+import ./jobs { between, tubes_per_seed }
 import ./level { leveled }
-import ./rounding { pinches_at }
+import ./rounding { is_about, pinches_at }
 
 // A ramp with a landing that runs back over it.
 fn ramp(pitch: F64, length: F64) -> List<Vec3> {
@@ -28,4 +31,59 @@ test "a straight stretch of 70 degrees after a post doesn't flip" {
   tube = leveled(path_of([(0, 0, -3), (0, 0, 0), (0, 1, 0)]) + flight)
   expect tube.pinches == pinches_at([2], :over_twisted)
   expect tube.frames[3..].all(frame => is_close(frame.normal, point(0, 0, 1)))
+}
+
+// The same shape in another place, where its numbers round differently.
+data Placing { turn: F64, scale: F64, shift: Vec3 }
+
+fn random_placing(edit rng: random.Rng) -> Placing {
+  shift = vec3(rng.normal(), rng.normal(), rng.normal()) * 10.0.powi(rng.between(0, 5))
+  Placing { turn: tau * rng.float(), scale: between(edit rng, 1.0, 5.0), shift }
+}
+
+fn Placing.turned(self, vector: Vec3) -> Vec3 { rotate(vector, point(0, 1, 0), @turn) }
+
+fn Placing.of(self, path: [Vec3]) -> List<Vec3> {
+  path.map(point => @turned(point) * @scale + @shift)
+}
+
+fn pick(edit rng: random.Rng, numbers: [F64]) -> F64 { numbers[rng.below(numbers.size)] }
+
+test "a rail whose angles are at the limits for leveling is the same wherever it's put" (
+  seed: u32,
+) {
+  var rng = random.new(seed)
+  for _ in 0..tubes_per_seed {
+    var path = path_of([(-10, 0, 0), (0, 0, 0)]), bearing = 0.0
+    for _ in 0..rng.between(2, 6) {
+      bearing += pick(edit rng, [0.0, 0.0, 90.0, 160.0, -160.0, 180.0]).to_radians()
+      pitch = pick(edit rng, [0.0, 70.0.to_radians(), pi / 2.0 - 0.02, pi / 2.0])
+      path.push(path[path.size - 1] + heading(bearing, pitch) * 10.0)
+    }
+
+    placing = random_placing(edit rng)
+    (expected, tube) = (leveled(path), leveled(placing.of(path)))
+    expect tube.pinches == expected.pinches
+    for at, frame in expected.frames {
+      expect is_about(tube.frames[at].normal, placing.turned(frame.normal))
+    }
+  }
+}
+
+test "a straight stretch never flips the frame, whatever its pitch" (seed: u32, ends: Ends) {
+  var rng = random.new(seed)
+  for _ in 0..tubes_per_seed {
+    // It follows a post that leans one way and then the other, and so has gone over the top.
+    var path = path_of([(0, 0, -3), (0, 0, 0), (0, 1, 0)])
+    bearing = tau * rng.float()
+    path.push(path[2] + heading(bearing + pi, between(edit rng, 1.1, 1.6)))
+
+    // Where the allowance for rounding ends, rounding decides which segments are past it.
+    limit = pick(edit rng, [70.0.to_radians(), pi / 2.0 - 0.02, rng.float() * pi / 2.0])
+    direction = heading(bearing, limit + pick(edit rng, [0.0, 1e-6]))
+    for at in 1..=6 { path.push(path[3] + direction * F64(at)) }
+
+    frames = leveled(random_placing(edit rng).of(path), Options { ends }).frames
+    for at in 4..8 { expect frames[at].normal.dot(frames[at + 1].normal) > -1e-6 }
+  }
 }
