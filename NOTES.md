@@ -5,7 +5,7 @@
 
 ## Rules that must always hold
 1. A capped or looped tube has no holes: every edge belongs to exactly two triangles.
-2. A straight stretch or a repeated point never flips the frame, and the frame only spins about the path to follow my twist, to close a loop or, if I ask, to keep level.
+2. A repeated point never flips the frame, and nor does a straight stretch, whatever its pitch. The frame only spins about the path to follow my twist, to close a loop or, if I ask, to keep level.
 3. A loop has no seam: its leftover twist is spread over its whole length.
 4. Any bend that's too tight for the profile is reported, by its index in the path that I passed.
 5. The tube keeps its thickness through a bend, unless that bend is reported.
@@ -18,6 +18,7 @@
 12. With `keep_level` on and no twist of my own, a rail on a stair or a ramp is level and right way up at every ring.
 13. With `keep_level` off, leveling changes nothing. With it on, the frames' origins and tangents, the bend radii, and the numbers of positions and triangles are the same as with it off.
 14. Leveling never leaves a flight or a landing upside down without telling me.
+15. An angle that's exactly at a limit gets the same answer, however its numbers round.
 
 ## Other rules
 - A point repeats the last one that wasn't a repeat if they differ by at most 1e-12 of the path's largest coordinate, or are at most the repeat distance apart in a straight line. In a loop, points at the end that are that near the first point repeat it, even if they're as near to the point before them, and take their own repeats with them.
@@ -50,7 +51,7 @@
 ### Leveling
 - Before my own twist, the profile's x axis is at right angles to `up` at every ring, including each bend of an arc. My twists are measured from there, and a loop closes them as if it were flat.
 - Leveling turns the shorter way from ring to ring, and a half turn, to within 1e-6 radians, goes the positive way. Over-twisting and crossing faces are judged on that and my own twist together. So a ramp that doubles back with no landing is kept right way up, and may be reported.
-- A segment that's pitched at over 70° is steep, and so are the halves of the arcs beside it. A stair or a ramp is a path with no steep segment.
+- A segment is steep if its pitch is over 70° by more than 1e-6 radians, and so are the halves of the arcs beside it. A stair or a ramp is a path with no steep segment.
 - A ring whose tangent is within 1e-9 radians of vertical is level at any angle. Where the path is steep that's 0.02. A ring between a steep segment and one that isn't goes by the segment after it. The turn between the rings on either side of vertical ones is shared equally by the segments between them. A post at an end of the tube doesn't turn.
-- Where the path is steep, the tube goes over the top if staying right way up would take a turn of over 160° from the ring before. At the end of a steep part, it has to take that from the part's start too. The tube is then level but upside down, until the first ring where righting it takes no more than 160°. A loop that would come back upside down doesn't go over that last time, and takes its half turn there.
+- Where the path is steep, the tube goes over the top if staying right way up would take a turn of over 160° from the ring before, by more than 1e-6 radians. At the end of a steep part, it has to take that from the part's start too, unless the path runs straight on there. The tube is then level but upside down, until the first ring where righting it takes no such turn. A loop that would come back upside down doesn't go over that last time, and takes its half turn there.
 - The first ring that isn't steep is right way up. So a tube that starts on a post that leans back over it has its first y axis a little below level.

@@ -4,7 +4,7 @@ import ./spine { is_reversal }
 import ./triangles { after, before }
 
 // A point that turns by at most this many radians is on a straight stretch.
-const straight_tolerance = 1e-6
+pub const straight_tolerance = 1e-6
 
 // The directions have a length of 1.
 pub data Corner { point: Vec3, incoming: Vec3, outgoing: Vec3 }

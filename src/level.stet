@@ -1,12 +1,13 @@
 // Spins the frames about the path, to keep the profile level.
 import math { pi }
+import ./corners { straight_tolerance }
 import ./geometry { Vec3, angle_slack, unit }
 import ./route { Stretch }
 import ./spine { Joint, is_in_place, loop_mismatch, spun, upright_tolerance }
 import ./twist { break_tie, shortest_turn }
 
 // A segment with a greater pitch than this is steep, and isn't part of a stair or a ramp.
-const steepest_stair = 70.0 * pi / 180.0
+const steepest_stair = 70.0 * pi / 180.0 + angle_slack
 
 // On a steep stretch, a ring that's within this many radians of vertical is level enough at any
 // angle. A measured post is never quite plumb, and leveling it would spin it to face its lean.
@@ -14,10 +15,10 @@ const post_tolerance = 0.02 + angle_slack
 
 // A greater turn than this from ring to ring flips the frame. It's well clear of the turns that a
 // stair makes at a post, after which the rail has to be right way up.
-const least_flip = 160.0 * pi / 180.0
+const least_flip = 160.0 * pi / 180.0 + angle_slack
 
 // The angle that levels the frame at a joint. A loop's joints are counted on past its end.
-data Mark { joint: Int, angle: F64 }
+data Mark { joint: Int, angle: F64, is_straight: Bool }
 
 // Takes joints whose frames don't spin, and gives each the twist that takes it to the next.
 pub fn level_joints(edit joints: [Joint], stretches: [Stretch], is_loop: Bool, up: Vec3) {
@@ -80,7 +81,10 @@ fn upright_marks(joints: [Joint], is_steep: [Bool], upward: Vec3) -> List<Mark> 
   for at, joint in joints {
     (x, y) = (upward.dot(joint.frame.normal), upward.dot(joint.frame.binormal))
     tolerance = if is_steep[at] { post_tolerance.sin() } else { upright_tolerance }
-    if x.hypot(y) > tolerance { marks.push(Mark { joint: at, angle: (-x).atan2(y) }) }
+    if x.hypot(y) > tolerance {
+      is_straight = (joint.outgoing - joint.incoming).length() <= straight_tolerance
+      marks.push(Mark { joint: at, angle: (-x).atan2(y), is_straight })
+    }
   }
 
   marks
@@ -89,7 +93,7 @@ fn upright_marks(joints: [Joint], is_steep: [Bool], upward: Vec3) -> List<Mark> 
 // Returns the marks from the one at `start` around to itself.
 fn around_loop(upright: [Mark], start: Int, is_steep: [Bool], mismatch: F64) -> List<Mark> {
   var marks = upright[start..] + upright[..start + 1].map(mark => {
-    Mark { joint: mark.joint + is_steep.size, angle: mark.angle - mismatch }
+    Mark { ..mark, joint: mark.joint + is_steep.size, angle: mark.angle - mismatch }
   })
 
   // A loop has to come back right way up.
@@ -122,7 +126,9 @@ fn avoid_flips(edit marks: [Mark], is_steep: [Bool]) -> Int {
     is_midway = arrives_steeply and is_steep[mark.joint % is_steep.size]
 
     // The top of a steep part is judged from its foot too, so that a post's lean doesn't decide it.
-    flips = is_flip(marks[at - 1], mark) and (is_midway or is_flip(foot, mark))
+    // But rounding can end one within a straight stretch, which is no place to right the tube.
+    runs_on = is_midway or (arrives_steeply and mark.is_straight)
+    flips = is_flip(marks[at - 1], mark) and (runs_on or is_flip(foot, mark))
     if flips and (arrives_steeply or turned_over > 0) {
       marks[at].angle += pi
       turned_over += 1
