@@ -1,9 +1,9 @@
 // Checks angles that are exactly at a limit, where rounding mustn't decide the answer.
 import math { pi, tau }
 import random
-import tubes { Ends, Options, Vec3 }
-import vectors { vec3 }
-import ../src/shapes { heading, is_close, path_of, point, rotate }
+import tubes { Ends, Options, Profile, Vec3, sweep }
+import vectors { vec2, vec3 }
+import ../src/shapes { heading, is_close, path_of, point, rotate, sample }
 import ./jobs { between, tubes_per_seed }
 import ./level { leveled }
 import ./rounding { is_about, pinches_at }
@@ -86,4 +86,19 @@ test "a straight stretch never flips the frame, whatever its pitch" (seed: u32, 
     frames = leveled(random_placing(edit rng).of(path), Options { ends }).frames
     for at in 4..8 { expect frames[at].normal.dot(frames[at + 1].normal) > -1e-6 }
   }
+}
+
+fn flat_ring(count: Int) -> List<Vec3> { sample(count, angle => heading(angle, 0.0)) }
+
+fn profile_of(ring: [Vec3]) -> Profile {
+  Profile.polygon(ring.map(point => vec2(point.x, point.z)))
+}
+
+test "bends and corners of 30 degrees are only edges if the crease angle is less" {
+  (degrees, ring_normals, bar_normals) = each((30.0, 192, 26), (29.9, 384, 50))
+  options = Options { crease_angle: degrees.to_radians() }
+  ring = sweep(flat_ring(12), Profile.circle(0.05), Options { ..options, ends: :looped })
+  bar = sweep(path_of([(0, 0, 0), (0, 0, 1)]), profile_of(flat_ring(12)), options)
+  expect (ring.mesh.normals.size, bar.mesh.normals.size) == (ring_normals, bar_normals)
+  expect ring.pinches.is_empty() and bar.pinches.is_empty()
 }
