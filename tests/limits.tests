@@ -102,3 +102,44 @@ test "bends and corners of 30 degrees are only edges if the crease angle is less
   expect (ring.mesh.normals.size, bar.mesh.normals.size) == (ring_normals, bar_normals)
   expect ring.pinches.is_empty() and bar.pinches.is_empty()
 }
+
+test "equal bends and corners are edges just when they're past the crease angle" (seed: u32) {
+  var rng = random.new(seed)
+  (past, copies) = each((0.0, 1), (9e-7, 1), (1.1e-6, 2))
+  count = rng.between(3, 40)
+  ring = random_placing(edit rng).of(flat_ring(count))
+  crease_angle = tau / F64(count) - past
+  hoop = sweep(ring, Profile.circle(0.05), Options { ends: :looped, crease_angle })
+  expect hoop.mesh.normals.size == 16 * count * copies
+
+  path = path_of([(0, 0, 0), (0, 0, 1)])
+  bar = sweep(path, profile_of(ring), Options { ends: :open, crease_angle })
+  expect bar.mesh.normals.size == 2 * count * copies
+}
+
+test "what's straight is smooth at a crease angle of 0, and so is a half turn at pi" (seed: u32) {
+  var rng = random.new(seed)
+  placing = random_placing(edit rng)
+  line = placing.of(List.filled_by(6, at => point(3, 1, 2) * F64(at)))
+
+  // This triangle has a fourth point, along one of its sides.
+  profile = profile_of(
+    path_of([(-1, 0, -1), (0, 0, -1), (2, 0, -1), (0, 0, 1)]).map(point => placing.turned(point))
+  )
+  expect sweep(line, profile, Options { ends: :open, crease_angle: 0.0 }).mesh.normals.size == 6 * 7
+
+  // The third ring is the rim of a fin. As an edge, it would have normals along the path.
+  options = Options { ends: :open, scales: [1.0, 1.0, 2.0, 1.0, 1.0], crease_angle: pi }
+  fin = sweep([0, 1, 1, 1, 2].map(at => point(0, 0, at)), profile, options).mesh
+  expect fin.normals[8..12].all(normal => normal.z.abs() < 1e-9)
+}
+
+test "equal bends are too sharp just when they're past the miter limit" (seed: u32) {
+  var rng = random.new(seed)
+  count = rng.between(3, 12)
+  ring = random_placing(edit rng).of(flat_ring(count))
+  (past, reports) = each((0.0, 0), (2e-6, count))
+  miter_limit = 1.0 / ((tau / F64(count) - past) / 2.0).cos()
+  tube = sweep(ring, Profile.circle(0.05), Options { ends: :looped, miter_limit })
+  expect tube.pinches == pinches_at(List.filled_by(reports, at => at), :too_sharp)
+}
