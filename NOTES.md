@@ -29,6 +29,7 @@
 - A loop closes only on a whole turn, and not on a symmetry of its profile, since the frames would jump at the seam. So there are no Möbius strips.
 - A path needs 2 points apart from repeats, and a loop needs 3.
 - A path that goes straight back, to within 1e-6 radians, turns about the y axis that the profile has with no twist or leveling, and is past any miter limit. If a path starts along `up`, the first frame is some frame at right angles to it.
+- A bend may pass the miter limit's angle by 1e-6 radians before it's reported, so long as that takes at most a millionth of the tube's thickness.
 - A bend is too tight if a ring reaches its neighbor's plane, or an edge between them doesn't run forward. Just touching counts, to within 1e-6 of the segment's length. So a sharp corner needs its neighboring points to be beyond its miter, even on straight legs.
 - Beside a step, each segment is judged by the ring that it's joined to.
 - Every step of a profile that leaves out (0, 0) is reported, unless it misses (0, 0) by at most 1e-12 of its farthest corner's distance. A step at an open end is a flange with one side, and isn't a fold.

@@ -2,8 +2,9 @@
 //
 // They form a grid. Each ring has one row of them, or two if it's a crease, and each of the
 // profile's corners has one column, or two if it's a crease.
+import math { pi }
 import ./edges { indexes_below, triangle_count }
-import ./geometry { Vec2, Vec3, rescaled, unit, unit_2d }
+import ./geometry { Vec2, Vec3, angle_slack, rescaled, unit, unit_2d }
 import ./mesh { Mesh }
 import ./miter { square_axes }
 import ./profile { Profile, side_direction }
@@ -47,7 +48,9 @@ pub fn find_normals(
 ) -> Normals {
   claim result.fits(sections.size, profile.corners.size)
 
-  smooth_cos = crease_angle.cos()
+  // No turn is sharper than a half turn, though rounding can take its cosine below -1.
+  sharpest = crease_angle + angle_slack
+  smooth_cos = if sharpest < pi { sharpest.cos() } else { -F64.infinity() }
   (columns, corners) = list_columns(profile, smooth_cos)
   (sides, last) = (profile.corners.size, sections.size - 1)
   is_loop = ends is :looped

@@ -143,3 +143,10 @@ test "equal bends are too sharp just when they're past the miter limit" (seed: u
   tube = sweep(ring, Profile.circle(0.05), Options { ends: :looped, miter_limit })
   expect tube.pinches == pinches_at(List.filled_by(reports, at => at), :too_sharp)
 }
+
+test "a hairpin that's barely past the miter limit is reported, since it loses real thickness" {
+  path = path_of([(0, 0, -1_000_000), (0, 0, 0), (10, 0, -1_000_000)])
+  (miter_limit, reported) = each((2e5, false), (1.99e5, true))
+  tube = sweep(path, Profile.circle(0.05), Options { miter_limit })
+  expect tube.pinches == pinches_at(List.filled(Int(reported), 1), :too_sharp)
+}
