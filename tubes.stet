@@ -11,7 +11,7 @@ import ./src/level { level_joints }
 import ./src/mesh as meshes
 import ./src/miter { miter_at }
 import ./src/options as sweep_options { check_input }
-import ./src/overturns { Overturn, drop_righted, find_overturns }
+import ./src/overturns { Overturn, drop_righted, find_overturns, points_down }
 import ./src/pinches { comes_before, find_pinches }
 import ./src/profile as profiles
 import ./src/repeats { find_runs, starts_run }
@@ -121,6 +121,15 @@ pub fn sweep(path: [Vec3], profile: Profile, options: Options = Options {}) -> T
         options.bend_radii,
         result.bend_radii[index],
       )
+    }
+  }
+
+  // Only a level tube is reported as upside down, and a point only if its frame is.
+  claim if succeeds {
+    every pinch in result.pinches {
+      (options.keep_level or pinch.reason is not :upside_down | :rolled_over)
+        and (pinch.reason is not :upside_down
+          or points_down(result.frames[pinch.index].binormal, options.up))
     }
   }
 

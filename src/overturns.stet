@@ -12,6 +12,11 @@ pub data Overturn {
   midway: Bool = false,
 }
 
+// Whether a direction is over 1e-6 radians below level.
+pub spec fn points_down(direction: Vec3, up: Vec3) -> Bool {
+  unit(up) is some(upward) and direction.dot(upward) < -(1e-6.sin())
+}
+
 // Takes joints that are leveled, but don't have the caller's twist yet.
 pub fn find_overturns(joints: [Joint], stretches: [Stretch], up: Vec3) -> List<Overturn> {
   upward = unit(up) else panic("up was checked")
@@ -33,6 +38,19 @@ pub fn find_overturns(joints: [Joint], stretches: [Stretch], up: Vec3) -> List<O
 
 // Takes the joints again, once they have the caller's twist.
 pub fn drop_righted(edit overturns: [Overturn], joints: [Joint], stretches: [Stretch], up: Vec3) {
+  require overturns.size == stretches.size
+
+  claim every at, overturn in overturns {
+    ((old overturns)[at].at_frame or not overturn.at_frame)
+      and ((old overturns)[at].midway or not overturn.midway)
+  }
+
+  claim every at, overturn in overturns {
+    if overturn.at_frame {
+      joints.get(stretches[at].start) is some(joint) and points_down(joint.frame.binormal, up)
+    }
+  }
+
   upward = unit(up) else panic("up was checked")
   for at, stretch in stretches {
     Overturn { at_frame, midway } = overturns[at]

@@ -79,6 +79,8 @@ pub fn find_pinches(
   corners: [Vec2],
   ends: Ends,
 ) -> List<Pinch> {
+  require overturns.size == stretches.size
+
   claim every pinch in result {
     any stretch in stretches { stretch.index == pinch.index }
   }
@@ -96,6 +98,14 @@ pub fn find_pinches(
   claim every pinch in result {
     if pinch.reason is :radius_cut {
       any stretch in stretches { stretch.index == pinch.index and stretch.arc.is_cut }
+    }
+  }
+
+  claim every pinch in result {
+    any at, stretch in stretches {
+      stretch.index == pinch.index
+        and (pinch.reason is not :upside_down or overturns[at].at_frame)
+        and (pinch.reason is not :rolled_over or overturns[at].midway)
     }
   }
 
