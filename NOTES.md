@@ -24,7 +24,7 @@
 - A point repeats the last one that wasn't a repeat if they differ by at most 1e-12 of the path's largest coordinate, or are at most the repeat distance apart in a straight line. In a loop, points at the end that are that near the first point repeat it, even if they're as near to the point before them, and take their own repeats with them.
 - A profile's corners and a path's scales are compared by that 1e-12 alone, and a scale that's at most 1e-12 of the largest counts as 0.
 - Repeats share the first one's frame, twist, bend radius and pinch index. The exception is the twist of a point that closes a loop, which says how far the last segment turns.
-- If a loop doesn't repeat its first point, its last segment twists toward the first angle, but no faster than its fastest other segment. Nor, before the leftover is spread, does it turn more than the greater of the largest turn of any other segment, and its length × the sum of the sizes of their turns ÷ the sum of their lengths. If that angle is a half turn away, it twists back toward no twist.
+- If a loop doesn't repeat its first point, its last segment twists toward the first angle, but no faster than its fastest other segment. Nor, before the leftover is spread, does it turn more than the greater of the largest turn of any other segment, and its length × the sum of the sizes of their turns ÷ the sum of their lengths. If the first angle is a half turn away, it twists back toward no twist.
 - If a loop's leftover twist is within 1e-6 radians of a half turn, it takes the closing total that's nearer to no twist. If the caller's total, with that last segment, is within 1e-6 of 0, it takes the positive one, and so does its mirror image.
 - A loop closes only on a whole turn, and not on a symmetry of its profile, since the frames would jump at the seam. So there are no Möbius strips.
 - A path needs 2 points apart from repeats, and a loop needs 3.
@@ -53,6 +53,6 @@
 - Before my own twist, the profile's x axis is at right angles to `up` at every ring, including each bend of an arc. My twists are measured from there, and a loop closes them as if it were flat.
 - Leveling turns the shorter way from ring to ring, and a half turn, to within 1e-6 radians, goes the positive way. Over-twisting and crossing faces are judged on that and my own twist together. So a ramp that doubles back with no landing is kept right way up, and may be reported.
 - A segment is steep if its pitch is over 70° by more than 1e-6 radians, and so are the halves of the arcs beside it. A stair or a ramp is a path with no steep segment.
-- A ring whose tangent is within 1e-9 radians of vertical is level at any angle. Where the path is steep that's 0.02. A ring between a steep segment and one that isn't goes by the segment after it. The turn between the rings on either side of vertical ones is shared equally by the segments between them. A post at an end of the tube doesn't turn.
+- A ring whose tangent is within 1e-9 radians of vertical is level at any angle. Where the path is steep that's 0.02, and 1e-6 more for rounding. A ring between a steep segment and one that isn't goes by the segment after it. The turn between the rings on either side of vertical ones is shared equally by the segments between them. A post at an end of the tube doesn't turn.
 - Where the path is steep, the tube goes over the top if staying right way up would take a turn of over 160° from the ring before, by more than 1e-6 radians. At the end of a steep part, it has to take that from the part's start too, unless the path runs straight on there. The tube is then level but upside down, until the first ring where righting it takes no such turn. A loop that would come back upside down doesn't go over that last time, and takes its half turn there.
 - The first ring that isn't steep is right way up. So a tube that starts on a post that leans back over it has its first y axis a little below level.
