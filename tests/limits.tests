@@ -33,6 +33,23 @@ test "a straight stretch of 70 degrees after a post doesn't flip" {
   expect tube.frames[3..].all(frame => is_close(frame.normal, point(0, 0, 1)))
 }
 
+test "nor does one that starts just steep, and ends just short of that" {
+  var path = path_of([(0, 0, -3), (0, 0, 0), (0, 1, 0)]) + [vec3(0.25, 2.0, 0.0)]
+  for past in [1.01e-6, 1.01e-6, 0.99e-6] {
+    path.push(path[path.size - 1] + heading(pi, 70.0.to_radians() + past))
+  }
+
+  frames = leveled(path).frames
+  expect frames[3..].all(frame => is_close(frame.normal, frames[3].normal))
+}
+
+test "a turn of 160 degrees at a post doesn't go over the top, whichever way the rail heads" {
+  bearing = F64(each(0..36)) * tau / 36.0
+  landing = point(0, 1, 0) + heading(bearing + 160.0.to_radians(), 0.0)
+  tube = leveled([-heading(bearing, 0.0), point(0, 0, 0), point(0, 1, 0), landing])
+  expect tube.pinches == pinches_at([1], :over_twisted)
+}
+
 // The same shape in another place, where its numbers round differently.
 data Placing { turn: F64, scale: F64, shift: Vec3 }
 
@@ -142,6 +159,13 @@ test "equal bends are too sharp just when they're past the miter limit" (seed: u
   miter_limit = 1.0 / ((tau / F64(count) - past) / 2.0).cos()
   tube = sweep(ring, Profile.circle(0.05), Options { ends: :looped, miter_limit })
   expect tube.pinches == pinches_at(List.filled_by(reports, at => at), :too_sharp)
+}
+
+test "a triangle that's just at its miter limit isn't reported, even far from the origin" {
+  shift = point(1, 0, 1) * each(1e5, 1e6)
+  ring = sample(3, angle => shift + heading(angle + 0.3, 0.0))
+  expect sweep(ring, Profile.circle(0.05), Options { ends: :looped, miter_limit: 2.0 }).pinches
+    .is_empty()
 }
 
 test "a hairpin that's barely past the miter limit is reported, since it loses real thickness" {
