@@ -103,6 +103,24 @@ test "a number that's out of range is refused" {
   expect Profile.rectangle(1.0, each(0.0, -1.0)) fails :bad_size
 }
 
+fn refusal(points: [(F64, F64)]) -> Text? {
+  _ = polygon_of(points) catch error { return "{error}" }
+  none
+}
+
+test "a refusal says what's wrong with the outline" {
+  expect refusal([(0.0, 0.0), (4.0, 0.0), (1.0, 1.0), (0.0, 4.0)])
+    == "the profile isn't convex at corner 2"
+  expect refusal([(0.0, 0.0), (1.0, 0.0)]) == "a profile needs at least 3 distinct corners"
+  expect refusal([(0.0, 0.0), (1.0, F64.nan()), (0.0, 1.0)])
+    == "corner 1 of the profile isn't between -1e100 and 1e100"
+}
+
+test "a circle with no size and too few sides is refused for its size" {
+  expect Profile.circle(0.0, 2) fails :bad_size
+  expect "{ProfileError.bad_size}" == "a profile's size has to be above 0 and at most 1e100"
+}
+
 test "no corner of an accepted outline is outside any side" (points: [(u8, u8)]) {
   outline = points.first_items(6).map(((x, y)) => vec2(F64(x % 5), F64(y % 5)))
   corners = (Profile.polygon(outline) catch _ { return }).corners

@@ -136,6 +136,14 @@ test "a corner that's too sharp can be rounded, unless it goes straight back" {
   expect reversed.pinches == pinches_at([1], :too_sharp) and reversed.bend_radii == [0.0, 0.0, 0.0]
 }
 
+test "a rounded corner has each of its reasons once, however many of its bends have it" {
+  (miter_limit, too_sharp) = each((1.03, pinches_at([1], :too_sharp)), (1.04, List<Pinch>()))
+  options = Options { arc_step: 30.0.to_radians(), scales: [1.0, 0.0, 1.0], miter_limit }
+  tube = sweep(elbow(), Profile.rectangle(0.06, 0.04), Options { ..options, bend_radii: [3.0] })
+  expect tube.mesh.positions.size == 22 and are_about(tube.bend_radii, [0.0, 2.0, 0.0])
+  expect tube.pinches == too_sharp + pinches_at([1], :no_width) + pinches_at([1], :radius_cut)
+}
+
 test "a bad radius, a wrong count and a bad step are each refused" {
   bad = each(-1.0, F64.nan(), 1.1e100)
   expect rounded(elbow(), [bad]) fails :bad_bend_radius(0)

@@ -1,5 +1,5 @@
 import math { pi }
-import tubes { Ends, Options, Profile, sweep }
+import tubes { Ends, Options, Profile, Vec3, sweep }
 import vectors { vec2, vec3 }
 import ../src/shapes {
   GridPoint, circle, grid_path, is_close, path_of, point, trefoil, unpaired_edges,
@@ -55,6 +55,15 @@ test "a ribbon twisted either way isn't turned inside out" {
   expect volume(mesh) >= 0.01
 }
 
+test "twist thickens a flat strip between its rings, with nothing reported" {
+  path = List.filled_by(10, at => vec3(0.0, 0.0, F64(at) / 9.0))
+  twists = List.filled_by(10, at => (10.0 * F64(at)).to_radians())
+  strip = Profile.rectangle(0.05, 0.001)
+  tube = sweep(path, strip, Options { twists })
+  expect tube.pinches.is_empty()
+  expect 2.4 < volume(tube.mesh) / volume(sweep(path, strip).mesh) < 2.5
+}
+
 test "a loop that repeats its first point, give or take rounding, is the same loop" {
   (path, options) = (circle(5.0, 12), Options { ends: :looped })
   closed = sweep(path + [vec3((2.0 * pi).cos(), (2.0 * pi).sin(), 0.0) * 5.0], square(), options)
@@ -107,4 +116,33 @@ test "bad options are refused" {
 test "a mesh that 32 bits can't index is refused before it's built" {
   count = each(20_725, 70_000)  // The first is just over the limit.
   expect sweep(circle(1.0, count), Profile.circle(1.0, count)) fails :too_large
+}
+
+test "a tapered cable with two bends has the counts and the last frame that it should" {
+  path = path_of([(0, 0, 0), (2, 0, 0), (2, 1, 0), (2, 1, 3)])
+  tube = sweep(path, Profile.circle(0.2), Options { scales: [1.0, 1.0, 1.0, 0.5] })
+  mesh = tube.mesh
+  expect (mesh.positions.size, mesh.triangles.size, mesh.normals.size) == (66, 128, 98)
+  expect tube.pinches.is_empty() and mesh.to_vertex_buffers().positions.size == 130
+  expect is_close(tube.frames[3].normal, point(0, 1, 0))
+  expect is_close(tube.frames[3].binormal, point(-1, 0, 0))
+}
+
+// Returns the message for a path that has only this point.
+fn refusal(options: Options, only: Vec3 = Vec3.zero()) -> Text? {
+  _ = sweep([only], Profile.rectangle(0.06, 0.04), options) catch error { return "{error}" }
+  none
+}
+
+test "input with several faults is refused for the first that's checked" {
+  two: List<F64> = [1.0, 1.0]
+  expect refusal(Options { scales: two }, vec3(0.0, F64.nan(), 0.0))
+    == "point 0 of the path isn't between -1e100 and 1e100"
+  expect refusal(Options { scales: two })
+    == "there has to be one scale for each point of the path, or none at all"
+  expect refusal(Options { scales: [-1e-300], twists: two }) == "scale 0 isn't between 0 and 1e100"
+  expect refusal(Options { twists: two, up: Vec3.zero() })
+    == "there has to be one twist for each point of the path, or none at all"
+  expect refusal(Options { up: Vec3.zero() }) == "the up direction has to be finite and not zero"
+  expect refusal(Options {}) == "the path needs at least 2 points, not counting repeats"
 }

@@ -110,3 +110,33 @@ test "a zigzag isn't reported if it's rounded, righted by my own twist, or not k
   expect leveled(path, Options { twists: List.filled(4, pi) }).pinches.is_empty()
   expect sweep(path, rail()).pinches.is_empty()
 }
+
+test "a flight that's rolled over has its path index, after near repeats and with any up" {
+  start = [point(0, 0, 0), vec3(1e-7, 0.0, 0.0), point(3, 0, 1), vec3(3.0, 1e-7, 1.0)]
+  options = Options { up: point(0, 0, 2), repeat_distance: 1e-6 }
+  tube = leveled(start[..] + path_of([(0, 0, 3), (3, 0, 4)]), options)
+  expect tube.pinches == pinches_at([2], :rolled_over) and tube.mesh.positions.size == 18
+  expect tube.frames.all(frame => is_about(frame.normal, point(0, 1, 0)))
+}
+
+test "a loop's flight is reported as rolled over, even if it's the closing segment" {
+  path = path_of([(0, 3, 0), (3, 4, 0), (3, 4, 5), (-3, -1, 5), (-3, -1, 0), (0, 0, 0), (3, 1, 0)])
+  (start, index) = each((0, 6), (5, 1))
+  expect leveled(path[start..] + path[..start], Options { ends: :looped }).pinches
+    == pinches_at([index], :rolled_over)
+}
+
+test "a loop on its edge is upside down or flips, depending on its first point" {
+  corners = path_of([(0, 0, 0), (3, 0, 0), (3, 2, 0)])
+  (start, pinches, top_z) = each(
+    (0, pinches_at([2], :upside_down), -1),
+    (1, pinches_at([0, 1], :over_twisted), 1),
+    (2, pinches_at([0, 2], :over_twisted), 1),
+  )
+
+  tube = leveled(corners[start..] + corners[..start], Options { ends: :looped })
+  expect tube.pinches == pinches
+  for frame in tube.frames {
+    expect is_about(frame.normal, point(0, 0, if frame.origin == corners[2] { top_z } else { -1 }))
+  }
+}
