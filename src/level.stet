@@ -1,9 +1,11 @@
-// Spins the frames about the path, to keep the profile level.
+// Spins the frames about the path, to keep the profile level. The names in quotes are those of the
+// rules for leveling in NOTES.md.
 import math { pi }
 import ./corners { straight_tolerance }
 import ./geometry { Vec3, angle_slack, unit }
 import ./route { Stretch }
 import ./spine { Joint, is_in_place, loop_mismatch, spun, upright_tolerance }
+import ./triangles { before }
 import ./twist { break_tie, shortest_turn }
 
 // A segment with a greater pitch than this is steep, and isn't part of a stair or a ramp.
@@ -17,28 +19,148 @@ const post_tolerance = 0.02 + angle_slack
 // stair makes at a post, after which the rail has to be right way up.
 const least_flip = 160.0 * pi / 180.0 + angle_slack
 
-// The angle that levels the frame at a joint. A loop's joints are counted on past its end.
-data Mark { joint: Int, angle: F64, is_straight: Bool }
+// Where a joint is, with respect to the path's steep parts.
+type Place =
+  | outside
+  | start
+  | inside
+  | bent_end
+  // A straight stretch whose pitch is just at the limit can stop being steep by float error alone.
+  | straight_end
+
+// The angle that levels the frame at a joint that isn't vertical. There are two such angles, a half
+// turn apart. A loop's joints are counted on past its end.
+data Mark { joint: Int, angle: F64, place: Place, is_upside_down: Bool = false }
+
+fn Mark.is_steep(self) -> Bool { @place is :start | :inside }
+
+fn Mark.turn_over(edit self) {
+  @angle += if @is_upside_down { -pi } else { pi }
+  @is_upside_down = not @is_upside_down
+}
 
 // Takes joints whose frames don't spin, and gives each the twist that takes it to the next.
 pub fn level_joints(edit joints: [Joint], stretches: [Stretch], is_loop: Bool, up: Vec3) {
   claim every at, joint in joints { is_in_place(joint.frame, (old joints)[at].frame) }
 
   upward = unit(up) else panic("up was checked")
-  is_steep = find_steep_joints(joints, stretches, upward)
-  upright = upright_marks(joints, is_steep, upward)
-  if upright.is_empty() { return }
 
-  // This ring is right way up, and decides for the rest. A post's would go by how it leans.
-  start = upright.find_where(mark => not is_steep[mark.joint]) else 0
-  mismatch = if is_loop { loop_mismatch(joints[joints.size - 1], joints[0]) } else { 0.0 }
-  marks = if is_loop {
-    around_loop(upright, start, is_steep, mismatch)
-  } else {
-    end_to_end(upright, start, is_steep)
+  // This goes by the caller's segments, since an arc between two flights can be as steep as a post.
+  is_steep =
+    stretches.map(stretch => is_steep_direction(joints[stretch.on_segment()].outgoing, upward))
+  marks = upright_marks(joints, stretches, is_steep, upward)
+  if marks.is_empty() { return }
+  if is_loop { level_loop(edit joints, marks) } else { level_end_to_end(edit joints, marks) }
+}
+
+// "Steep parts"
+pub fn is_steep_direction(direction: Vec3, upward: Vec3) -> Bool {
+  direction.dot(upward).abs() > steepest_stair.sin()
+}
+
+// Returns the marks that would put every frame right way up, leaving out the "vertical rings".
+fn upright_marks(
+  joints: [Joint],
+  stretches: [Stretch],
+  is_steep: [Bool],
+  upward: Vec3,
+) -> List<Mark> {
+  var marks = List<Mark>()
+  for at, stretch in stretches {
+    tolerance = if is_steep[at] { post_tolerance.sin() } else { upright_tolerance }
+    for position in stretch.start..stretch.end {
+      joint = joints[position]
+      (x, y) = (upward.dot(joint.frame.normal), upward.dot(joint.frame.binormal))
+      if x.hypot(y) <= tolerance { continue }
+
+      arriving = if position == stretch.start { before(at, stretches.size) } else { at }
+      place = place_of(is_steep[arriving], is_steep[at], runs_straight_on(joint))
+      marks.push(Mark { joint: position, angle: (-x).atan2(y), place })
+    }
   }
 
-  spin_to(edit joints, marks, mismatch)
+  marks
+}
+
+table place_of(arrives_steeply: Bool, leaves_steeply: Bool, is_straight: Bool) -> Place {
+  false | false | _     => :outside
+  false | true  | _     => :start
+  true  | true  | _     => :inside
+  true  | false | false => :bent_end
+  true  | false | true  => :straight_end
+}
+
+fn runs_straight_on(joint: Joint) -> Bool {
+  (joint.outgoing - joint.incoming).length() <= straight_tolerance
+}
+
+fn level_end_to_end(edit joints: [Joint], take marks: List<Mark>) {
+  first = first_flight(marks)
+  follow_first_flight(edit marks[..first + 1])
+  go_over_tops(edit marks[first..])
+
+  // A post at an end doesn't turn.
+  marks.insert(0, Mark { ..marks[0], joint: 0 })
+  marks.push(Mark { ..marks[marks.size - 1], joint: joints.size })
+  spin_to(edit joints, marks, mismatch: 0.0)
+}
+
+fn level_loop(edit joints: [Joint], marks: [Mark]) {
+  (first, count) = (first_flight(marks), joints.size)
+  mismatch = loop_mismatch(joints[count - 1], joints[0])
+
+  // This goes from the first flight's mark around to the same one again.
+  var lap = marks[first..] + marks[..first + 1].map(mark => {
+    Mark { ..mark, joint: mark.joint + count, angle: mark.angle - mismatch }
+  })
+
+  go_over_tops(edit lap)
+  come_back_upright(edit lap)
+  spin_to(edit joints, lap, mismatch)
+}
+
+// "The first flight": returns the mark that stays right way up, and decides for the rest. If a post
+// decided, the whole rail would depend on how that leans.
+fn first_flight(marks: [Mark]) -> Int { marks.find_where(mark => not mark.is_steep()) else 0 }
+
+// Takes the marks up to that one, and so works backward from it. The others are all steep, and have
+// no way up of their own to keep, so each just avoids a flip.
+fn follow_first_flight(edit marks: [Mark]) {
+  for at in reverse 0..marks.size - 1 {
+    if is_flip(marks[at], marks[at + 1]) { marks[at].turn_over() }
+  }
+}
+
+// Takes the marks from the first flight's on.
+fn go_over_tops(edit marks: [Mark]) {
+  for at in 1..marks.size {
+    if is_over_the_top(marks[at], marks[..at]) { marks[at].turn_over() }
+  }
+}
+
+// "Over the top": whether an upright mark has to be turned over, now that the earlier ones are
+// settled. Judging from a steep part's start too keeps a post's lean from deciding it.
+fn is_over_the_top(mark: Mark, earlier: [Mark]) -> Bool {
+  previous = earlier[earlier.size - 1]
+  is_flip(previous, mark) and match mark.place {
+    :inside | :straight_end => true
+    :bent_end => is_flip(before_steep_part(earlier), mark)
+    :outside | :start => previous.is_upside_down and is_flip(before_steep_part(earlier), mark)
+  }
+}
+
+// Returns the last of the marks or, if that's inside a steep part, the one where the part starts.
+// A vertical ring has no mark, so the next one after a steep part can be beyond its end.
+fn before_steep_part(marks: [Mark]) -> Mark {
+  marks[marks.find_last_where(mark => mark.place is not :inside) else 0]
+}
+
+// "Coming back": a lap has to end as it began, so it can't stay over the top to the end.
+fn come_back_upright(edit lap: [Mark]) {
+  for edit mark in reverse lap {
+    if not mark.is_upside_down { break }
+    mark.turn_over()
+  }
 }
 
 // `mismatch` is how far the frames are out when a loop's marks run on past its end.
@@ -59,91 +181,9 @@ fn spin_to(edit joints: [Joint], marks: [Mark], mismatch: F64) {
   }
 }
 
-// Returns whether each joint's stretch is steep. That goes by the caller's segment, since an arc
-// between two flights of a stair can be as steep as a post.
-fn find_steep_joints(joints: [Joint], stretches: [Stretch], upward: Vec3) -> List<Bool> {
-  var is_steep = List<Bool>()
-  for stretch in stretches {
-    is_steep.grow_to(stretch.end, is_steep_direction(joints[stretch.on_segment()].outgoing, upward))
-  }
-
-  is_steep
-}
-
-pub fn is_steep_direction(direction: Vec3, upward: Vec3) -> Bool {
-  direction.dot(upward).abs() > steepest_stair.sin()
-}
-
-// Returns the angle that brings each frame's binormal as near to `upward` as it can be, leaving out
-// the frames that are vertical.
-fn upright_marks(joints: [Joint], is_steep: [Bool], upward: Vec3) -> List<Mark> {
-  var marks = List<Mark>()
-  for at, joint in joints {
-    (x, y) = (upward.dot(joint.frame.normal), upward.dot(joint.frame.binormal))
-    tolerance = if is_steep[at] { post_tolerance.sin() } else { upright_tolerance }
-    if x.hypot(y) > tolerance {
-      is_straight = (joint.outgoing - joint.incoming).length() <= straight_tolerance
-      marks.push(Mark { joint: at, angle: (-x).atan2(y), is_straight })
-    }
-  }
-
-  marks
-}
-
-// Returns the marks from the one at `start` around to itself.
-fn around_loop(upright: [Mark], start: Int, is_steep: [Bool], mismatch: F64) -> List<Mark> {
-  var marks = upright[start..] + upright[..start + 1].map(mark => {
-    Mark { ..mark, joint: mark.joint + is_steep.size, angle: mark.angle - mismatch }
-  })
-
-  // A loop has to come back right way up.
-  turned_over = avoid_flips(edit marks, is_steep)
-  for edit mark in marks[marks.size - turned_over..] { mark.angle -= pi }
-  marks
-}
-
-// Returns the marks from the first joint to past the last.
-fn end_to_end(take marks: List<Mark>, start: Int, is_steep: [Bool]) -> List<Mark> {
-  _ = avoid_flips(edit marks[start..], is_steep)
-  for at in reverse 0..start {
-    if is_flip(marks[at], marks[at + 1]) { marks[at].angle += pi }
-  }
-
-  // A post at an end doesn't turn.
-  marks.insert(0, Mark { ..marks[0], joint: 0 })
-  marks.push(Mark { ..marks[marks.size - 1], joint: is_steep.size })
-  marks
-}
-
-// A steep stretch can take the tube over the top. It's level there as it is, and would have to flip
-// to be right way up, so its marks are turned upside down until that's no longer so. Returns how
-// many at the end have been.
-fn avoid_flips(edit marks: [Mark], is_steep: [Bool]) -> Int {
-  var turned_over = 0, foot = marks[0]
-  for at in 1..marks.size {
-    mark = marks[at]
-    arrives_steeply = is_steep[(mark.joint - 1) % is_steep.size]
-    is_midway = arrives_steeply and is_steep[mark.joint % is_steep.size]
-
-    // The top of a steep part is judged from its foot too, so that a post's lean doesn't decide it.
-    // But rounding can end one within a straight stretch, which is no place to right the tube.
-    runs_on = is_midway or (arrives_steeply and mark.is_straight)
-    flips = is_flip(marks[at - 1], mark) and (runs_on or is_flip(foot, mark))
-    if flips and (arrives_steeply or turned_over > 0) {
-      marks[at].angle += pi
-      turned_over += 1
-    } else {
-      turned_over = 0
-    }
-
-    if not is_midway { foot = marks[at] }
-  }
-
-  turned_over
-}
-
 fn is_flip(from: Mark, to: Mark) -> Bool { turn_between(from, to).abs() > least_flip }
 
+// "Turning"
 fn turn_between(from: Mark, to: Mark) -> F64 {
   break_tie(shortest_turn(to.angle - from.angle), 0.0)
 }
