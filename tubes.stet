@@ -10,8 +10,8 @@ import ./src/input_rules { is_true_of, is_valid }
 import ./src/level { level_joints }
 import ./src/mesh as meshes
 import ./src/miter { miter_at }
-import ./src/options as sweep_options { check_input }
-import ./src/overturns { Overturn, drop_righted, find_overturns, points_down }
+import ./src/options as sweep_options { check_input, upward_of }
+import ./src/overturns { points_down }
 import ./src/pinches { comes_before, find_pinches }
 import ./src/profile as profiles
 import ./src/repeats { find_runs, starts_run }
@@ -143,7 +143,7 @@ pub fn sweep(path: [Vec3], profile: Profile, options: Options = Options {}) -> T
   spec runs_of_path = find_runs(path, is_closed, options.repeat_distance)
   spec fitted = fit_arcs(path, starts, is_closed, options.bend_radii, options.arc_step)
   spec rounded = round_corners(path, starts, is_closed, fitted)
-  spec unspun = trace_joints(rounded.points, is_closed, options.up)
+  spec unspun = trace_joints(rounded.points, is_closed, upward_of(options.up))
 
   claim if succeeds {
     every at, run in runs_of_path.run_of {
@@ -175,21 +175,21 @@ pub fn sweep(path: [Vec3], profile: Profile, options: Options = Options {}) -> T
 
   route = round_corners(path, runs.starts, is_loop, arcs)
   stretches = route.stretches
-  var joints = trace_joints(route.points, is_loop, options.up)
-  var overturns = List.filled(stretches.size, Overturn {})
-  if options.keep_level {
-    level_joints(edit joints, stretches, is_loop, options.up)
-    overturns = find_overturns(joints, stretches, options.up)
+  upward = upward_of(options.up)
+  var joints = trace_joints(route.points, is_loop, upward)
+  leveling = if options.keep_level {
+    some(level_joints(edit joints, stretches, is_loop, upward))
+  } else {
+    none
   }
 
   twists = if options.twists.is_empty() { List.filled(path.size, 0.0) } else { options.twists }
   apply_twist(edit joints, stretches, twists, is_loop, runs.closing)
-  drop_righted(edit overturns, joints, stretches, options.up)
   miters = joints.map(joint => miter_at(joint, options.miter_limit))
   rings = add_arc_rings(frame_rings, stretches, joints, scales)
   mesh = build_mesh(rings, joints, miters, profile, options)
   pinches =
-    find_pinches(mesh, rings, joints, miters, stretches, overturns, profile.corners, options.ends)
+    find_pinches(mesh, rings, joints, miters, stretches, leveling, profile.corners, options.ends)
   Tube {
     mesh,
     frames: runs.run_of.map(run => joints[stretches[run].start].frame),

@@ -4,7 +4,7 @@ import math { pi }
 import ./corners { straight_tolerance }
 import ./geometry { Vec3, angle_slack, unit }
 import ./route { Stretch }
-import ./spine { Joint, is_in_place, loop_mismatch, spun, upright_tolerance }
+import ./spine { Joint, is_in_place, loop_mismatch, middle_frame, spun, upright_tolerance }
 import ./triangles { before }
 import ./twist { break_tie, shortest_turn }
 
@@ -39,23 +39,49 @@ fn Mark.turn_over(edit self) {
   @is_upside_down = not @is_upside_down
 }
 
-// Takes joints whose frames don't spin, and gives each the twist that takes it to the next.
-pub fn level_joints(edit joints: [Joint], stretches: [Stretch], is_loop: Bool, up: Vec3) {
-  claim every at, joint in joints { is_in_place(joint.frame, (old joints)[at].frame) }
+// What leveling found and did, which can't be told from the joints once the caller's twist is
+// added. The lists have an item for each stretch.
+pub data Leveling { upward: Vec3, is_steep: List<Bool>, rises: List<Rise> }
 
-  upward = unit(up) else panic("up was checked")
+// How far upward the profile's y axis points, from -1 to 1, at the point where a stretch starts and
+// at the middle of its segment.
+pub data Rise { at_point: F64, at_middle: F64 }
 
-  // This goes by the caller's segments, since an arc between two flights can be as steep as a post.
-  is_steep =
-    stretches.map(stretch => is_steep_direction(joints[stretch.on_segment()].outgoing, upward))
-  marks = upright_marks(joints, stretches, is_steep, upward)
-  if marks.is_empty() { return }
-  if is_loop { level_loop(edit joints, marks) } else { level_end_to_end(edit joints, marks) }
+pub fn rise_at_point(joints: [Joint], stretch: Stretch, upward: Vec3) -> F64 {
+  joints[stretch.start].frame.binormal.dot(upward)
 }
 
-// "Steep parts"
-pub fn is_steep_direction(direction: Vec3, upward: Vec3) -> Bool {
-  direction.dot(upward).abs() > steepest_stair.sin()
+pub fn rise_at_middle(joints: [Joint], stretch: Stretch, upward: Vec3) -> F64 {
+  middle_frame(joints[stretch.on_segment()]).binormal.dot(upward)
+}
+
+// Takes joints whose frames don't spin, and gives each the twist that takes it to the next.
+pub fn level_joints(
+  edit joints: [Joint],
+  stretches: [Stretch],
+  is_loop: Bool,
+  upward: Vec3,
+) -> Leveling {
+  claim every at, joint in joints { is_in_place(joint.frame, (old joints)[at].frame) }
+
+  is_steep = stretches.map(stretch => is_steep_stretch(joints, stretch, upward))
+  marks = upright_marks(joints, stretches, is_steep, upward)
+  if not marks.is_empty() {
+    if is_loop { level_loop(edit joints, marks) } else { level_end_to_end(edit joints, marks) }
+  }
+
+  rises = stretches.map(stretch => Rise {
+    at_point: rise_at_point(joints, stretch, upward),
+    at_middle: rise_at_middle(joints, stretch, upward),
+  })
+
+  Leveling { upward, is_steep, rises }
+}
+
+// "Steep parts": this goes by the caller's segment, since an arc between two flights of a stair can
+// be as steep as a post.
+fn is_steep_stretch(joints: [Joint], stretch: Stretch, upward: Vec3) -> Bool {
+  joints[stretch.on_segment()].outgoing.dot(upward).abs() > steepest_stair.sin()
 }
 
 // Returns the marks that would put every frame right way up, leaving out the "vertical rings".

@@ -99,6 +99,9 @@ pub fn check_input(path: [Vec3], options: Options) fails SweepError {
   if not (min_arc_step <= options.arc_step <= pi) { fail :bad_arc_step }
 }
 
+// Returns `up` with a length of 1, which the other modules call `upward`.
+pub fn upward_of(up: Vec3) -> Vec3 { unit(up) else panic("up was checked") }
+
 fn is_point_in_range(point: Vec3) -> Bool {
   is_in_range(point.x) and is_in_range(point.y) and is_in_range(point.z)
 }

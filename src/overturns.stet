@@ -1,66 +1,47 @@
-// Finds where leveling leaves a flight or a landing upside down.
+// Decides where leveling has left a flight or a landing upside down. It has to be so both before
+// and after the caller's twist, since they may choose to right a rail, or to turn one over.
 import ./geometry { Vec3, angle_slack, unit }
-import ./level { is_steep_direction }
+import ./level { Leveling, rise_at_middle, rise_at_point }
+import ./pinches { PinchReason, is_over_twisted }
 import ./route { Stretch }
-import ./spine { Frame, Joint, midway_frame }
-import ./triangles { before }
+import ./spine { Joint }
+import ./triangles { after, before }
 
-// Where a stretch is upside down. Only the ends and middles of segments that aren't steep count.
-pub data Overturn {
-  at_frame: Bool = false,
-  // Between two switchbacks, a whole flight can be upside down though its frames aren't.
-  midway: Bool = false,
-}
-
-// Whether a direction is over 1e-6 radians below level.
+// Whether a direction is over 1e-6 radians below horizontal.
 pub spec fn points_down(direction: Vec3, up: Vec3) -> Bool {
   unit(up) is some(upward) and direction.dot(upward) < -(1e-6.sin())
 }
 
-// Takes joints that are leveled, but don't have the caller's twist yet.
-pub fn find_overturns(joints: [Joint], stretches: [Stretch], up: Vec3) -> List<Overturn> {
-  upward = unit(up) else panic("up was checked")
-  is_flight = stretches.map(stretch => {
-    // The end of an open path has no length.
-    segment = joints[stretch.on_segment()]
-    segment.length > 0.0 and not is_steep_direction(segment.outgoing, upward)
-  })
-
-  List.filled_by(stretches.size, at => {
-    stretch = stretches[at]
-    is_beside_flight = is_flight[at] or is_flight[before(at, stretches.size)]
-    Overturn {
-      at_frame: is_beside_flight and is_upside_down(joints[stretch.start].frame, upward),
-      midway: is_flight[at] and is_upside_down(midway_frame(joints[stretch.on_segment()]), upward),
-    }
-  })
+// Returns what to report of a stretch, if anything. The joints have the caller's twist by now.
+pub fn overturn_at(
+  leveling: Leveling,
+  joints: [Joint],
+  stretches: [Stretch],
+  at: Int,
+) -> PinchReason? {
+  if is_upside_down(leveling, joints, stretches, at) { return :upside_down }
+  if is_rolled_over(leveling, joints, stretches, at) { :rolled_over } else { none }
 }
 
-// Takes the joints again, once they have the caller's twist.
-pub fn drop_righted(edit overturns: [Overturn], joints: [Joint], stretches: [Stretch], up: Vec3) {
-  require overturns.size == stretches.size
-
-  claim every at, overturn in overturns {
-    ((old overturns)[at].at_frame or not overturn.at_frame)
-      and ((old overturns)[at].midway or not overturn.midway)
-  }
-
-  claim every at, overturn in overturns {
-    if overturn.at_frame {
-      joints.get(stretches[at].start) is some(joint) and points_down(joint.frame.binormal, up)
-    }
-  }
-
-  upward = unit(up) else panic("up was checked")
-  for at, stretch in stretches {
-    Overturn { at_frame, midway } = overturns[at]
-    overturns[at] = Overturn {
-      at_frame: at_frame and is_upside_down(joints[stretch.start].frame, upward),
-      midway: midway and is_upside_down(midway_frame(joints[stretch.on_segment()]), upward),
-    }
-  }
+fn is_upside_down(leveling: Leveling, joints: [Joint], stretches: [Stretch], at: Int) -> Bool {
+  is_downward(leveling.rises[at].at_point)
+    and is_downward(rise_at_point(joints, stretches[at], leveling.upward))
+    and [before(at, stretches.size), at].any(side => is_flight(leveling, joints, stretches, side))
 }
 
-fn is_upside_down(frame: Frame, upward: Vec3) -> Bool {
-  frame.binormal.dot(upward) < -angle_slack.sin()
+// Between two switchbacks, a whole flight can be upside down though the frames at its ends aren't.
+fn is_rolled_over(leveling: Leveling, joints: [Joint], stretches: [Stretch], at: Int) -> Bool {
+  (stretch, ends) = (stretches[at], [at, after(at, stretches.size)])
+  is_downward(leveling.rises[at].at_middle)
+    and is_flight(leveling, joints, stretches, at)
+    and is_downward(rise_at_middle(joints, stretch, leveling.upward))
+    and not ends.any(end => is_upside_down(leveling, joints, stretches, end))
+    and not joints[stretch.start..stretch.end].any(is_over_twisted)
 }
+
+// Whether a stretch is a flight or a landing. The last one of an open path has no segment.
+fn is_flight(leveling: Leveling, joints: [Joint], stretches: [Stretch], at: Int) -> Bool {
+  not leveling.is_steep[at] and joints[stretches[at].on_segment()].length > 0.0
+}
+
+fn is_downward(rise: F64) -> Bool { rise < -angle_slack.sin() }

@@ -5,7 +5,8 @@ import ./crossings { Band }
 import ./geometry { Vec2, rounding_share }
 import ./mesh { Mesh }
 import ./miter { Miter }
-import ./overturns { Overturn }
+import ./level { Leveling }
+import ./overturns { overturn_at }
 import ./profile { side_direction }
 import ./rings { Ring }
 import ./route { Stretch }
@@ -75,12 +76,10 @@ pub fn find_pinches(
   joints: [Joint],
   miters: [Miter],
   stretches: [Stretch],
-  overturns: [Overturn],
+  leveling: Leveling?,
   corners: [Vec2],
   ends: Ends,
 ) -> List<Pinch> {
-  require overturns.size == stretches.size
-
   claim every pinch in result {
     any stretch in stretches { stretch.index == pinch.index }
   }
@@ -104,8 +103,9 @@ pub fn find_pinches(
   claim every pinch in result {
     any at, stretch in stretches {
       stretch.index == pinch.index
-        and (pinch.reason is not :upside_down or overturns[at].at_frame)
-        and (pinch.reason is not :rolled_over or overturns[at].midway)
+        and (pinch.reason is not :upside_down | :rolled_over
+          or (leveling is some(leveled)
+            and overturn_at(leveled, joints, stretches, at) == pinch.reason))
     }
   }
 
@@ -126,11 +126,8 @@ pub fn find_pinches(
     if has_folded_step[start] { pinches.push(Pinch { index, reason: :folded_step }) }
     if has_crossing[start..end].has(true) { pinches.push(Pinch { index, reason: :faces_cross }) }
     if stretch.arc.is_cut { pinches.push(Pinch { index, reason: :radius_cut }) }
-
-    (own, next) = (overturns[at], overturns[after(at, stretches.size)])
-    if own.at_frame { pinches.push(Pinch { index, reason: :upside_down }) }
-    if own.midway and not (own.at_frame or next.at_frame or has_over_twist) {
-      pinches.push(Pinch { index, reason: :rolled_over })
+    if leveling is some(leveled) and overturn_at(leveled, joints, stretches, at) is some(reason) {
+      pinches.push(Pinch { index, reason })
     }
   }
 
@@ -145,7 +142,7 @@ fn any_in_arc(flags: [Bool], stretch: Stretch) -> Bool {
   earlier.last_items(side_bends).has(true) or flags[start..][..side_bends + 1].has(true)
 }
 
-fn is_over_twisted(joint: Joint) -> Bool {
+pub fn is_over_twisted(joint: Joint) -> Bool {
   joint.twist.abs() > max_segment_twist * (1.0 + negligible_share)
 }
 

@@ -43,7 +43,7 @@ pub fn spun(frame: Frame, angle: F64) -> Frame {
 }
 
 // Returns the frame halfway along the segment that starts at a joint.
-pub fn midway_frame(joint: Joint) -> Frame {
+pub fn middle_frame(joint: Joint) -> Frame {
   (frame, direction) = (joint.frame, joint.outgoing)
   middle = frame.origin + direction * (joint.length / 2.0)
   normal = carry(frame.normal, frame.tangent, direction)
@@ -58,7 +58,7 @@ pub fn loop_mismatch(last: Joint, first: Joint) -> F64 {
 }
 
 // Returns a joint for each point of a route, with frames that don't spin about it.
-pub fn trace_joints(points: [Vec3], is_loop: Bool, up: Vec3) -> List<Joint> {
+pub fn trace_joints(points: [Vec3], is_loop: Bool, upward: Vec3) -> List<Joint> {
   require points.size >= 2
 
   claim result.size == points.size
@@ -73,7 +73,7 @@ pub fn trace_joints(points: [Vec3], is_loop: Bool, up: Vec3) -> List<Joint> {
   first_tangent = bisector(incoming, directions[0]) else incoming
 
   // This is always at right angles to `incoming`.
-  var normal = carry(level_normal(first_tangent, up), first_tangent, incoming)
+  var normal = carry(level_normal(first_tangent, upward), first_tangent, incoming)
   var joints = List<Joint>()
   for at, origin in points {
     is_end = at == segment_count
@@ -102,9 +102,9 @@ fn bisector(a: Vec3, b: Vec3) -> Vec3? {
 
 pub fn is_reversal(a: Vec3, b: Vec3) -> Bool { (a + b).length() < reversal_tolerance }
 
-// Returns the normal whose binormal is as near to `up` as it can be.
-fn level_normal(tangent: Vec3, up: Vec3) -> Vec3 {
-  across = (unit(up) else panic("up was checked")).cross(tangent)
+// Returns the normal whose binormal is as near to `upward` as it can be.
+fn level_normal(tangent: Vec3, upward: Vec3) -> Vec3 {
+  across = upward.cross(tangent)
   normal = if across.length() < upright_tolerance {
     tangent.unit_perpendicular()
   } else {
