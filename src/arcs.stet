@@ -1,8 +1,8 @@
 // Decides the radius of each corner's arc, and how many bends it's made of.
 import ./arc_rules { is_short_of_radius }
 import ./corners { Corner, corner_at }
+import ./cycles { after, before }
 import ./geometry { Vec3, distance }
-import ./triangles { after, before }
 
 // A bend may pass the arc step by this share of it, and a radius may lose this share unreported.
 const negligible_share = 1e-6

@@ -1,7 +1,7 @@
 // Finds the points of a path that can be rounded.
+import ./cycles { after, before }
 import ./geometry { Vec3, unit }
 import ./spine { is_reversal }
-import ./triangles { after, before }
 
 // A point that turns by at most this many radians is on a straight stretch.
 pub const straight_tolerance = 1e-6

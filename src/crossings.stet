@@ -1,6 +1,7 @@
 // Finds faces that pass through each other between two rings.
+import ./cycles { after }
 import ./geometry { Vec3, rescaled, rounding_share, unit }
-import ./triangles { Triangle, after }
+import ./triangles { Triangle }
 
 // The surface between two rings, neither of which reaches the other's plane.
 pub data Band {

@@ -2,10 +2,10 @@
 // rules for leveling in NOTES.md.
 import math { pi }
 import ./corners { straight_tolerance }
-import ./geometry { Vec3, angle_slack, unit }
+import ./cycles { before }
+import ./geometry { Vec3, angle_slack }
 import ./route { Stretch }
 import ./spine { Joint, is_in_place, loop_mismatch, middle_frame, spun, upright_tolerance }
-import ./triangles { before }
 import ./twist { break_tie, shortest_turn }
 
 // A segment with a greater pitch than this is steep, and isn't part of a stair or a ramp.

@@ -3,13 +3,14 @@
 // They form a grid. Each ring has one row of them, or two if it's a crease, and each of the
 // profile's corners has one column, or two if it's a crease.
 import math { pi }
+import ./cycles { after, before }
 import ./edges { indexes_below, triangle_count }
 import ./geometry { Vec2, Vec3, angle_slack, rescaled, unit, unit_2d }
 import ./mesh { Mesh }
 import ./miter { square_axes }
 import ./profile { Profile, side_direction }
 import ./rings { Section }
-import ./triangles { Diagonal, Ends, Triangle, after, band_count, before, split_quad, triangle }
+import ./triangles { Diagonal, Ends, Triangle, band_count, split_quad, triangle }
 
 // What a corner or a ring gives to the quads that end at it, and to those that start from it. The
 // two are the same where it's smooth.

@@ -1,11 +1,11 @@
 // Decides where leveling has left a flight or a landing upside down. It has to be so both before
 // and after the caller's twist, since they may choose to right a rail, or to turn one over.
+import ./cycles { after, before }
 import ./geometry { Vec3, angle_slack, unit }
 import ./level { Leveling, rise_at_middle, rise_at_point }
 import ./pinches { PinchReason, is_over_twisted }
 import ./route { Stretch }
 import ./spine { Joint }
-import ./triangles { after, before }
 
 // Whether a direction is over 1e-6 radians below horizontal.
 pub spec fn points_down(direction: Vec3, up: Vec3) -> Bool {

@@ -2,16 +2,17 @@
 import math { pi }
 import vectors { vec2 }
 import ./crossings { Band }
+import ./cycles { after, before }
 import ./geometry { Vec2, rounding_share }
+import ./level { Leveling }
 import ./mesh { Mesh }
 import ./miter { Miter }
-import ./level { Leveling }
 import ./overturns { overturn_at }
 import ./profile { side_direction }
 import ./rings { Ring }
 import ./route { Stretch }
 import ./spine { Joint }
-import ./triangles { Ends, after, band_count, before }
+import ./triangles { Ends, band_count }
 
 // An amount that's under this share of another is put down to rounding.
 const negligible_share = 1e-6

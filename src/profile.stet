@@ -1,9 +1,9 @@
 // The flat, convex shape that's swept along a path.
 import math { pi, tau }
 import vectors { vec2, vec3 }
+import ./cycles { after, before }
 import ./geometry { Vec2, is_in_range, rounding_share, unit_2d }
 import ./repeats { find_runs }
-import ./triangles { after, before }
 
 // An outline may turn the wrong way by this many radians, since points that were meant to lie along
 // one side seldom do so exactly.

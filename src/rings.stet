@@ -1,9 +1,9 @@
 // Decides which rings of vertices a tube has.
+import ./cycles { after }
 import ./geometry { Vec2, Vec3, rounding_share }
 import ./miter { Axes, Miter, mitered_axes }
 import ./route { Stretch }
 import ./spine { Frame, Joint }
-import ./triangles { after }
 
 // A joint has one ring, and another each time that a repeat of its point changes the scale. The
 // band between two rings of one joint is a flat step.

@@ -1,9 +1,9 @@
 // The points that a tube runs through: the path without its repeats, and with its corners rounded.
 import ./arcs { Arc, count_added_bends }
 import ./corners { Corner, corner_at }
+import ./cycles { after }
 import ./geometry { Vec3, unit }
 import ./spine { Joint }
-import ./triangles { after }
 
 // The part of a route from one of the caller's frames up to the next.
 pub data Stretch {

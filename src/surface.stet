@@ -1,4 +1,5 @@
 // Builds the mesh, by placing the profile at each ring.
+import ./cycles { after }
 import ./edges { indexes_below, is_watertight, triangle_count }
 import ./geometry { Vec2, Vec3, rescaled, rounding_share }
 import ./mesh { Mesh }
@@ -8,7 +9,7 @@ import ./options { Options }
 import ./profile { Profile }
 import ./rings { Ring, Section, section_of }
 import ./spine { Joint }
-import ./triangles { Diagonal, Ends, after, band_count, join_rings }
+import ./triangles { Diagonal, Ends, band_count, join_rings }
 
 // Every normal needs a 32-bit index. For each vertex, there are up to four shared normals and six
 // replacements, and the caps add two.

@@ -3,6 +3,7 @@
 //
 // Vertices are numbered ring by ring, followed by the centers of the two caps. A band is the strip
 // of quads between one ring and the next.
+import ./cycles { after }
 import ./edges {
   band_runs, cap_runs, indexes_below, is_sleeve, is_watertight, times_run, triangle_count,
 }
@@ -130,12 +131,3 @@ pub fn split_quad(a: Int, b: Int, c: Int, d: Int, diagonal: Diagonal) -> [Triang
 }
 
 pub fn triangle(a: Int, b: Int, c: Int) -> Triangle { [u32(a), u32(b), u32(c)] }
-
-// These step around a cycle of `count` items.
-pub fn after(at: Int, count: Int) -> Int {
-  if at + 1 == count { 0 } else { at + 1 }
-}
-
-pub fn before(at: Int, count: Int) -> Int {
-  if at == 0 { count - 1 } else { at - 1 }
-}
