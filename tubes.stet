@@ -11,12 +11,14 @@ import ./src/level { level_joints }
 import ./src/mesh as meshes
 import ./src/miter { miter_at }
 import ./src/options as sweep_options { check_input, upward_of }
-import ./src/overturns { points_down }
-import ./src/pinches { comes_before, find_pinches }
+import ./src/pinches/overturns { points_down }
+import ./src/pinches/reasons { comes_before }
+import ./src/pinches/report { find_pinches }
 import ./src/profile as profiles
 import ./src/repeats { find_runs, starts_run }
 import ./src/rings { add_arc_rings, count_with_arcs, list_rings }
 import ./src/route { round_corners }
+import ./src/skeleton { Skeleton }
 import ./src/spine { is_in_place, trace_joints }
 import ./src/surface { build_mesh, max_ring_vertices }
 import ./src/triangles { fewest_rings }
@@ -37,8 +39,8 @@ pub type Mesh = meshes.Mesh
 pub type Triangle = triangles.Triangle
 pub type VertexBuffers = meshes.VertexBuffers
 pub type Frame = spine.Frame
-pub type Pinch = pinches.Pinch
-pub type PinchReason = pinches.PinchReason
+pub type Pinch = reasons.Pinch
+pub type PinchReason = reasons.PinchReason
 
 pub data Tube {
   mesh: Mesh,
@@ -187,12 +189,12 @@ pub fn sweep(path: [Vec3], profile: Profile, options: Options = Options {}) -> T
   apply_twist(edit joints, stretches, twists, is_loop, runs.closing)
   miters = joints.map(joint => miter_at(joint, options.miter_limit))
   rings = add_arc_rings(frame_rings, stretches, joints, scales)
-  mesh = build_mesh(rings, joints, miters, profile, options)
-  pinches =
-    find_pinches(mesh, rings, joints, miters, stretches, leveling, profile.corners, options.ends)
+  skeleton = Skeleton { stretches: take route.stretches, joints, miters, rings, ends: options.ends }
+  mesh = build_mesh(skeleton, profile, options.crease_angle)
+  pinches = find_pinches(skeleton, profile.corners, mesh, leveling)
   Tube {
     mesh,
-    frames: runs.run_of.map(run => joints[stretches[run].start].frame),
+    frames: runs.run_of.map(run => skeleton.joints[skeleton.stretches[run].start].frame),
     pinches,
     bend_radii: runs.run_of.map(run => arcs[run].radius),
   }

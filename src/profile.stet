@@ -120,3 +120,10 @@ fn turns_at(corners: [Vec2]) -> List<F64> {
 pub fn side_direction(corners: [Vec2], side: Int) -> Vec2 {
   unit_2d(corners[after(side, corners.size)] - corners[side]) else panic("corners are distinct")
 }
+
+// Returns how far the profile's farthest corner is from the path.
+pub fn reach_of(corners: [Vec2]) -> F64 {
+  var reach = 0.0
+  for corner in corners { reach = max(reach, corner.x.hypot(corner.y)) }
+  reach
+}

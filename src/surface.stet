@@ -3,42 +3,35 @@ import ./cycles { after }
 import ./edges { indexes_below, is_watertight, triangle_count }
 import ./geometry { Vec2, Vec3, rescaled, rounding_share }
 import ./mesh { Mesh }
-import ./miter { Miter }
 import ./normals { find_normals, replace_backward_normals }
-import ./options { Options }
 import ./profile { Profile }
-import ./rings { Ring, Section, section_of }
-import ./spine { Joint }
+import ./rings { Section, section_of }
+import ./skeleton { Skeleton }
 import ./triangles { Diagonal, Ends, band_count, join_rings }
 
 // Every normal needs a 32-bit index. For each vertex, there are up to four shared normals and six
 // replacements, and the caps add two.
 pub const max_ring_vertices = (Int(u32.max_value()) - 2) / 10
 
-pub fn build_mesh(
-  rings: [Ring],
-  joints: [Joint],
-  miters: [Miter],
-  profile: Profile,
-  options: Options,
-) -> Mesh {
-  claim if options.ends is not :open {
+pub fn build_mesh(skeleton: Skeleton, profile: Profile, crease_angle: F64) -> Mesh {
+  claim if skeleton.ends is not :open {
     is_watertight(result.triangles) and result.triangles.size > 0
   }
 
   claim result.positions.size
-    == rings.size * profile.corners.size + if options.ends is :capped { 2 } else { 0 }
-  claim result.triangles.size == triangle_count(rings.size, profile.corners.size, options.ends)
+    == skeleton.rings.size * profile.corners.size + if skeleton.ends is :capped { 2 } else { 0 }
+  claim result.triangles.size
+    == triangle_count(skeleton.rings.size, profile.corners.size, skeleton.ends)
   claim indexes_below(result.triangles, result.positions.size)
   claim result.triangle_normals.size == result.triangles.size
   claim indexes_below(result.triangle_normals, result.normals.size)
 
-  ends = options.ends
+  Skeleton { joints, miters, rings, ends, .. } = skeleton
   sections = rings.map(ring => section_of(ring, joints, miters))
   sides = profile.corners.size
   positions = place_vertices(sections, profile, ends)
   diagonals = choose_diagonals(positions, rings.size, sides, ends)
-  normals = find_normals(positions, sections, profile, ends, options.crease_angle)
+  normals = find_normals(positions, sections, profile, ends, crease_angle)
   triangle_normals = normals.for_triangles(diagonals, ends)
   var mesh = Mesh {
     positions,

@@ -1,6 +1,6 @@
 import random
 import vectors { vec3 }
-import ./triangles { Diagonal, join_rings }
+import ../triangles { Diagonal, join_rings }
 
 const sides = 6
 

@@ -1,10 +1,52 @@
 // Finds faces that pass through each other between two rings.
-import ./cycles { after }
-import ./geometry { Vec3, rescaled, rounding_share, unit }
-import ./triangles { Triangle }
+import ../cycles { after }
+import ../geometry { Vec2, Vec3, rescaled, rounding_share, unit }
+import ../mesh { Mesh }
+import ../profile { reach_of }
+import ../skeleton { Skeleton }
+import ../triangles { Triangle, band_count }
+import ./over_twists { is_over_twisted }
+
+// Faces are only searched for a crossing where a segment's miters could use up this share of it.
+// It takes about 0.71 to fold one, since that's as far as a quarter turn narrows the segment. This
+// limit isn't proved, but a search for the least share that crosses ended at 0.708.
+const least_crossing_share = 0.5
+
+// Returns whether the faces of the segment after each joint cross. It leaves out a segment whose
+// twist or bends are reported already, where that's to be expected.
+pub fn find_crossings(
+  skeleton: Skeleton,
+  corners: [Vec2],
+  mesh: Mesh,
+  is_tight: [Bool],
+) -> List<Bool> {
+  Skeleton { joints, miters, rings, ends, .. } = skeleton
+  (reach, sides) = (reach_of(corners), corners.size)
+  var has_crossing = List.filled(joints.size, false)
+  for band in 0..band_count(rings.size, ends) {
+    (near, far) = (rings[band], rings[after(band, rings.size)])
+    segment = joints[near.joint]
+    slopes = miters[near.joint].slope + miters[far.joint].slope
+    share = reach * max(near.scale, far.scale) * slopes / segment.length
+    may_cross = share > least_crossing_share
+    if near.joint == far.joint or not may_cross or is_over_twisted(segment) { continue }
+    if [near.joint, far.joint].any(at => is_tight[at] or miters[at].is_cut_short) { continue }
+
+    surface = Band {
+      positions: mesh.positions,
+      triangles: mesh.triangles[2 * band * sides..][..2 * sides],
+      near: mesh.positions[band * sides..][..sides],
+      far: mesh.positions[after(band, rings.size) * sides..][..sides],
+    }
+
+    has_crossing[near.joint] = surface.crosses_itself()
+  }
+
+  has_crossing
+}
 
 // The surface between two rings, neither of which reaches the other's plane.
-pub data Band {
+data Band {
   // The whole mesh's.
   positions: [Vec3],
   // There are two for each quad, in order around the tube.
@@ -28,7 +70,7 @@ fn Strip.halves(self) -> (Strip, Strip) {
 }
 
 // Whether any two of the band's faces pass through each other.
-pub fn Band.crosses_itself(self) -> Bool {
+fn Band.crosses_itself(self) -> Bool {
   @turns_back() and @crosses_within(Strip { start: 0, end: @near.size })
 }
 
