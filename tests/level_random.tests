@@ -3,7 +3,6 @@ import math { tau }
 import random
 import tubes { Ends, Options, Profile, Tube, Vec3, sweep }
 import vectors { vec3 }
-import ../src/shapes { is_close }
 import ./by_hand { rounded_job }
 import ./jobs { Job, between, random_job, tubes_per_seed }
 import ./outward { check_segments }

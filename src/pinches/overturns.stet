@@ -1,16 +1,11 @@
 // Decides where leveling has left a flight or a landing upside down. It has to be so both before
 // and after the caller's twist, since they may choose to right a rail, or to turn one over.
 import ../cycles { after, before }
-import ../geometry { Vec3, angle_slack, unit }
+import ../geometry { angle_slack }
 import ../level { Leveling, rise_at_middle, rise_at_point }
 import ../skeleton { Skeleton }
 import ./over_twists { has_over_twist }
 import ./reasons { PinchReason }
-
-// Whether a direction is over 1e-6 radians below horizontal.
-pub spec fn points_down(direction: Vec3, up: Vec3) -> Bool {
-  unit(up) is some(upward) and direction.dot(upward) < -(1e-6.sin())
-}
 
 // Returns what to report of the stretch at this position, if anything.
 pub fn overturn_at(skeleton: Skeleton, leveling: Leveling, at: Int) -> PinchReason? {

@@ -4,6 +4,7 @@ import ../level { Leveling }
 import ../mesh { Mesh }
 import ../route { Stretch }
 import ../skeleton { Skeleton }
+import ../tube_rules { points_down }
 import ./crossings { find_crossings }
 import ./over_twists { has_over_twist }
 import ./overturns { overturn_at }
@@ -18,12 +19,17 @@ pub fn find_pinches(
   mesh: Mesh,
   leveling: Leveling?,
 ) -> List<Pinch> {
+  // Each pinch has a stretch that bears it out.
   claim every pinch in result {
-    any at, stretch in skeleton.stretches {
-      stretch.index == pinch.index
-        and (pinch.reason is not :radius_cut or stretch.arc.is_cut)
-        and (pinch.reason is not :upside_down | :rolled_over
-          or (leveling is some(leveled) and overturn_at(skeleton, leveled, at) == pinch.reason))
+    any stretch in skeleton.stretches {
+      stretch.index == pinch.index and match pinch.reason {
+        :radius_cut => stretch.arc.is_cut
+        :upside_down => leveling is some(leveled)
+          and skeleton.joints.get(stretch.start) is some(joint)
+          and points_down(joint.frame, leveled.upward)
+        :rolled_over => leveling is not none
+        else => true
+      }
     }
   }
 
@@ -46,6 +52,11 @@ pub fn find_pinches(
 
   var pinches = List<Pinch>()
   for at, stretch in skeleton.stretches {
+    invariant if is_in_path_order(skeleton.stretches) {
+      (every pinch in pinches { at > 0 and pinch.index <= skeleton.stretches[at - 1].index })
+        and every next in 1..pinches.size { comes_before(pinches[next - 1], pinches[next]) }
+    }
+
     (index, start, end) = (stretch.index, stretch.start, stretch.end)
     if any_in_arc(is_tight, stretch) { pinches.push(Pinch { index, reason: :too_tight }) }
     if any_in_arc(is_sharp, stretch) { pinches.push(Pinch { index, reason: :too_sharp }) }
