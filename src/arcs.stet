@@ -4,10 +4,13 @@ import ./corners { Corner, corner_at }
 import ./cycles { after, before }
 import ./geometry { Vec3, distance }
 
-// A bend may pass the arc step by this share of it, and a radius may lose this share unreported.
-const negligible_share = 1e-6
+// A bend may pass the arc step by this share of it.
+const step_slack = 1e-6
 
-// Rounding would decide the direction of a piece that's under this share of the largest coordinate.
+// A corner may lose this share of its radius unreported.
+const max_radius_loss = 1e-6
+
+// Float error would decide the direction of a piece under this share of the largest coordinate.
 const shortest_piece_share = 1e-10
 
 // The defaults leave a point as it is.
@@ -85,7 +88,7 @@ fn shortest_piece(path: [Vec3], starts: [Int]) -> F64 {
 }
 
 fn fit_arc(corner: Corner, asked: F64, room: F64, step: F64, shortest: F64) -> Arc {
-  fewest_bends = (corner.turn() / (step * (1.0 + negligible_share))).ceil()
+  fewest_bends = (corner.turn() / (step * (1.0 + step_slack))).ceil()
   var arc = Arc {
     radius: min(asked, room / corner.setback()),
     side_bends: (fewest_bends.to_int() else panic("the arc step was checked")) / 2,
@@ -94,5 +97,5 @@ fn fit_arc(corner: Corner, asked: F64, room: F64, step: F64, shortest: F64) -> A
   // A single bend has no pieces.
   has_short_pieces = arc.side_bends > 0 and 2.0 * arc.half_piece(corner) < shortest
   if arc.radius == 0.0 or has_short_pieces { arc = Arc {} }
-  Arc { ..arc, is_cut: not (arc.radius >= asked * (1.0 - negligible_share)) }
+  Arc { ..arc, is_cut: not (arc.radius >= asked * (1.0 - max_radius_loss)) }
 }

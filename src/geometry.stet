@@ -8,11 +8,11 @@ pub type Vec3 = vectors.Vec3<F64>
 // below this limit such a product can't overflow.
 pub const max_magnitude = 1e100
 
-// Two values count as the same if they differ by at most this share of the largest in their list.
+// A difference of at most this share of the largest value in a list is put down to float error.
 // That's enough to see that a circle computed from 0 to 2π ends where it began.
-pub const rounding_share = 1e-12
+pub const float_error_share = 1e-12
 
-// An angle is only past a limit if it's past by more than this many radians, so that rounding
+// An angle is only past a limit if it's past by more than this many radians, so that float error
 // doesn't decide for one that's exactly at the limit.
 pub const angle_slack = 1e-6
 

@@ -5,7 +5,7 @@ import ./corners { straight_tolerance }
 import ./cycles { before }
 import ./geometry { Vec3, angle_slack }
 import ./route { Stretch }
-import ./spine { Joint, is_in_place, loop_mismatch, middle_frame, spun, upright_tolerance }
+import ./spine { Joint, is_in_place, loop_mismatch, middle_frame, spun, vertical_tolerance }
 import ./twist { break_tie, shortest_turn }
 
 // A segment with a greater pitch than this is steep, and isn't part of a stair or a ramp.
@@ -93,7 +93,7 @@ fn upright_marks(
 ) -> List<Mark> {
   var marks = List<Mark>()
   for at, stretch in stretches {
-    tolerance = if is_steep[at] { post_tolerance.sin() } else { upright_tolerance }
+    tolerance = if is_steep[at] { post_tolerance.sin() } else { vertical_tolerance }
     for position in stretch.start..stretch.end {
       joint = joints[position]
       (x, y) = (upward.dot(joint.frame.normal), upward.dot(joint.frame.binormal))

@@ -1,12 +1,12 @@
 // A ring at a bend lies in the plane halfway between the two segments. It's stretched toward the
 // inside and the outside of the bend, so that the tube keeps its thickness on both segments.
 import vectors { vec2 }
-import ./geometry { Vec2, Vec3, angle_slack, rounding_share, unit_2d }
+import ./geometry { Vec2, Vec3, angle_slack, float_error_share, unit_2d }
 import ./spine { Frame, Joint, is_reversal }
 
 // The most of its thickness that a bend may lose unreported. Near a half turn, even a tiny angle
 // past the limit would take much more.
-const negligible_share = 1e-6
+const max_thickness_loss = 1e-6
 
 pub data Miter {
   // The direction of the inside of the bend, in the profile's axes. It's zero if there's no bend.
@@ -28,7 +28,7 @@ pub fn miter_at(joint: Joint, limit: F64) -> Miter {
   slope = stretch * turn.length() / 2.0
 
   // This is the share of its thickness that a bend loses by being just past the limit.
-  excused = (slope * angle_slack / 2.0).clamp(rounding_share, negligible_share)
+  excused = (slope * angle_slack / 2.0).clamp(float_error_share, max_thickness_loss)
   Miter {
     inward: inward else vec2(0.0, 0.0),
     stretch,

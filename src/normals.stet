@@ -49,7 +49,7 @@ pub fn find_normals(
 ) -> Normals {
   claim result.fits(sections.size, profile.corners.size)
 
-  // No turn is sharper than a half turn, though rounding can take its cosine below -1.
+  // No turn is sharper than a half turn, though float error can take its cosine below -1.
   sharpest = crease_angle + angle_slack
   smooth_cos = if sharpest < pi { sharpest.cos() } else { -F64.infinity() }
   (columns, corners) = list_columns(profile, smooth_cos)

@@ -2,7 +2,7 @@
 import math { pi, tau }
 import vectors { vec2, vec3 }
 import ./cycles { after, before }
-import ./geometry { Vec2, is_in_range, rounding_share, unit_2d }
+import ./geometry { Vec2, float_error_share, is_in_range, unit_2d }
 import ./repeats { find_runs }
 
 // An outline may turn the wrong way by this many radians, since points that were meant to lie along
@@ -105,7 +105,7 @@ fn goes_clockwise(corners: [Vec2]) -> Bool {
 }
 
 // A half turn is the tip of a spike with no width.
-fn is_convex(turn: F64) -> Bool { -angle_tolerance <= turn < pi - rounding_share }
+fn is_convex(turn: F64) -> Bool { -angle_tolerance <= turn < pi - float_error_share }
 
 // Returns the angle that the outline turns through at each corner, counterclockwise.
 fn turns_at(corners: [Vec2]) -> List<F64> {

@@ -1,5 +1,5 @@
 // Finds the points in a path or an outline that only repeat their neighbor.
-import ./geometry { Vec3, distance, rounding_share }
+import ./geometry { Vec3, distance, float_error_share }
 
 // A run is a point and the repeats that follow it.
 pub data Runs {
@@ -22,8 +22,8 @@ spec fn is_same_or_far(points: [Vec3], starts: [Int], from: Int, to: Int, gap: F
   from == to or not (distance(points[starts[from]], points[starts[to]]) <= gap)
 }
 
-// A repeat differs only by rounding, or is within `repeat_distance`. Neighboring runs start farther
-// apart than that, and so do the last and the first of a closed list.
+// A repeat differs only by float error, or is within `repeat_distance`. Neighboring runs start
+// farther apart than that, and so do the last and the first of a closed list.
 pub fn find_runs(points: [Vec3], is_closed: Bool, repeat_distance: F64 = 0.0) -> Runs {
   claim result.run_of.size == points.size
   claim every at in 1..points.size {
@@ -48,7 +48,7 @@ pub fn find_runs(points: [Vec3], is_closed: Bool, repeat_distance: F64 = 0.0) ->
 
   var largest = 0.0
   for point in points { largest = max(largest, point.max_abs_component()) }
-  tolerance = largest * rounding_share
+  tolerance = largest * float_error_share
 
   var starts = List<Int>(), run_of = List<Int>()
   for index, point in points {

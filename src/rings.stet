@@ -1,6 +1,6 @@
 // Decides which rings of vertices a tube has.
 import ./cycles { after }
-import ./geometry { Vec2, Vec3, rounding_share }
+import ./geometry { Vec2, Vec3, float_error_share }
 import ./miter { Axes, Miter, mitered_axes }
 import ./route { Stretch }
 import ./spine { Frame, Joint }
@@ -74,10 +74,10 @@ spec fn count_up_to(rings: [Ring], stretches: [Stretch], end: Int) -> Int {
     + if is_step { 1 } else { max(1, stretch.end - stretch.start) }
 }
 
-fn tolerance_of(scales: [F64]) -> F64 { (scales.max() else 0.0) * rounding_share }
+fn tolerance_of(scales: [F64]) -> F64 { (scales.max() else 0.0) * float_error_share }
 
-// A scale that misses 0 only by rounding is made 0, so that later code can tell a tip by an exact
-// comparison.
+// A scale that misses 0 only by float error is made 0, so that later code can tell a tip by an
+// exact comparison.
 fn ring_at(joint: Int, scale: F64, tolerance: F64) -> Ring {
   Ring { joint, scale: if scale > tolerance { scale } else { 0.0 } }
 }

@@ -16,7 +16,7 @@ pub fn path_of(points: [(Int, Int, Int)]) -> List<Vec3> {
 
 pub fn grid_path(points: [GridPoint]) -> List<Vec3> { points.map(((x, y, z)) => point(x, y, z)) }
 
-// The direction that's `bearing` around from x toward z, and `pitch` above level.
+// The direction that's `bearing` around from x toward z, and `pitch` above horizontal.
 pub fn heading(bearing: F64, pitch: F64) -> Vec3 {
   vec3(bearing.cos() * pitch.cos(), pitch.sin(), bearing.sin() * pitch.cos())
 }

@@ -1,12 +1,12 @@
 // The center line of a tube: its route, and the frame that's carried along that.
 import ./geometry { Vec3, distance, unit }
 
-// A turn that's within this many radians of a half turn goes straight back, since rounding would
+// A turn that's within this many radians of a half turn goes straight back, since float error would
 // decide which side it turned toward.
 const reversal_tolerance = 1e-6
 
 // `up` is no guide to a direction that's within this many radians of it.
-pub const upright_tolerance = 1e-9
+pub const vertical_tolerance = 1e-9
 
 // An orientation at a point of the path. The axes have a length of 1, and `normal.cross(binormal)`
 // is `tangent`.
@@ -73,7 +73,7 @@ pub fn trace_joints(points: [Vec3], is_loop: Bool, upward: Vec3) -> List<Joint> 
   first_tangent = bisector(incoming, directions[0]) else incoming
 
   // This is always at right angles to `incoming`.
-  var normal = carry(level_normal(first_tangent, upward), first_tangent, incoming)
+  var normal = carry(normal_for_up(first_tangent, upward), first_tangent, incoming)
   var joints = List<Joint>()
   for at, origin in points {
     is_end = at == segment_count
@@ -103,9 +103,9 @@ fn bisector(a: Vec3, b: Vec3) -> Vec3? {
 pub fn is_reversal(a: Vec3, b: Vec3) -> Bool { (a + b).length() < reversal_tolerance }
 
 // Returns the normal whose binormal is as near to `upward` as it can be.
-fn level_normal(tangent: Vec3, upward: Vec3) -> Vec3 {
+fn normal_for_up(tangent: Vec3, upward: Vec3) -> Vec3 {
   across = upward.cross(tangent)
-  normal = if across.length() < upright_tolerance {
+  normal = if across.length() < vertical_tolerance {
     tangent.unit_perpendicular()
   } else {
     unit(across)
@@ -119,6 +119,6 @@ fn level_normal(tangent: Vec3, upward: Vec3) -> Vec3 {
 fn carry(normal: Vec3, from: Vec3, to: Vec3) -> Vec3 {
   turned = normal - (from + to) * (normal.dot(to) / (1.0 + from.dot(to)))
 
-  // Straightening it keeps rounding errors from building up along the path.
+  // Straightening it keeps float error from building up along the path.
   (turned - to * turned.dot(to)).normalize() else panic("a rotation keeps a normal's length")
 }

@@ -28,7 +28,7 @@ test "a long slanted line keeps one frame" {
   expect joints.all(joint => is_close(joint.frame.normal, joints[0].frame.normal))
 }
 
-test "a level S bend stays upright, where a Frenet frame would flip" {
+test "a horizontal S bend stays upright, where a Frenet frame would flip" {
   joints = joints_of(sample(50, t => vec3(t, 0.0, t.sin())))
   expect joints.all(joint => is_close(joint.frame.binormal, point(0, 1, 0)))
 }

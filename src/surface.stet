@@ -1,7 +1,7 @@
 // Builds the mesh, by placing the profile at each ring.
 import ./cycles { after }
 import ./edges { indexes_below, is_watertight, triangle_count }
-import ./geometry { Vec2, Vec3, rescaled, rounding_share }
+import ./geometry { Vec2, Vec3, float_error_share, rescaled }
 import ./mesh { Mesh }
 import ./normals { find_normals, replace_backward_normals }
 import ./profile { Profile }
@@ -87,5 +87,5 @@ fn choose_diagonals(positions: [Vec3], rings: Int, sides: Int, ends: Ends) -> Li
 fn outer_diagonal(a: Vec3, b: Vec3, c: Vec3, d: Vec3) -> Diagonal {
   // An edge with no length makes this a NaN, and then either diagonal will do.
   warp = rescaled(b - a).cross(rescaled(c - d)).dot(rescaled(d - a))
-  if warp > rounding_share { :backward } else { :forward }
+  if warp > float_error_share { :backward } else { :forward }
 }

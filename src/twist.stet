@@ -3,8 +3,8 @@ import math { pi, tau }
 import ./route { Stretch }
 import ./spine { Joint, is_in_place, loop_mismatch, spun }
 
-// Angles this near to a half turn, or to no twist, are taken for it where rounding would otherwise
-// decide which way a loop turns.
+// Angles this near to a half turn, or to no twist, are taken for it where float error would
+// otherwise decide which way a loop turns.
 const tie_tolerance = 1e-6
 
 // `twists` has an angle for each point of the path, and `closing` is the index of the point that
@@ -52,7 +52,7 @@ pub fn apply_twist(
   for at, stretch in stretches {
     var turned = 0.0
     for position in stretch.start..stretch.end {
-      // Adding the angles would round the spread away, if the caller's is very large.
+      // Adding the angles would lose the spread to float error, if the caller's is very large.
       edit joint = joints[position]
       joint.frame = spun(spun(joint.frame, twists[stretch.index]), spread + turned)
 

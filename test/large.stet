@@ -1,4 +1,4 @@
-// Sweeps a long knot, where rounding errors have the most room to build up.
+// Sweeps a long knot, where float error has the most room to build up.
 import math { tau }
 import tubes { Options, Profile, sweep }
 import vectors { vec3 }

@@ -148,7 +148,7 @@ fn places_of(take job: Job) -> List<Place> {
   places
 }
 
-// How far a direction points above level.
+// How far a direction points above horizontal.
 fn pitch_of(job: Job, direction: Vec3) -> F64 {
   direction.dot(job.options.up).atan2(direction.cross(job.options.up).length())
 }

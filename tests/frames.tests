@@ -93,7 +93,7 @@ test "around a loop, any further spin is spread by length, and is half a turn at
   }
 }
 
-test "the first frame is level with up about its own tangent, and then twisted" (
+test "the first frame is turned toward up about its own tangent, and then twisted" (
   seed: u32,
   ends: Ends,
 ) {
@@ -107,14 +107,17 @@ test "the first frame is level with up about its own tangent, and then twisted" 
   }
 }
 
-test "a level path stays upright through repeats and reversals" (points: [GridPoint], ends: Ends) {
+test "a horizontal path stays upright through repeats and reversals" (
+  points: [GridPoint],
+  ends: Ends,
+) {
   path =
     path_of([(0, 0, 0), (3, 0, 1), (1, 0, 3)]) + grid_path(points.map(((x, _, z)) => (x, 0, z)))
   frames = sweep(path, square(), Options { ends }).frames
   expect frames.all(frame => is_close(frame.binormal, point(0, 1, 0)))
 }
 
-test "a loop that climbs into its first point is leveled against the bend there" {
+test "a loop that climbs into its first point is turned toward up about the bend there" {
   path = path_of([(0, 0, 0), (5, 0, 0), (0, -4, -3)])
   first = sweep(path, square(), Options { ends: :looped }).frames[0]
   expect is_close(first.tangent, vec3(5.0, 4.0, 3.0).normalize_or_zero())
@@ -164,7 +167,7 @@ test "a knot has no seam when all of its twists are one huge angle" {
 test "adding one angle to every twist changes no spin between frames" (seed: u32, ends: Ends) {
   var rng = random.new(seed)
   for _ in 0..tubes_per_seed {
-    // The twists are rounded to what the large angle can carry, so that both jobs ask for the same.
+    // The twists keep only what the large angle can carry, so that both jobs ask for the same.
     angle = 1.0.ldexp(rng.between(0, 70)) * if rng.chance(0.5) { 1.0 } else { -1.0 }
     var shifted = random_job(edit rng, ends)
     shifted.options.twists = shifted.options.twists.map(twist => twist + angle)

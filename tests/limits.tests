@@ -1,4 +1,4 @@
-// Checks angles that are exactly at a limit, where rounding mustn't decide the answer.
+// Checks angles that are exactly at a limit, where float error mustn't decide the answer.
 import math { pi, tau }
 import random
 import tubes { Ends, Options, Profile, Vec3, sweep }
@@ -50,7 +50,7 @@ test "a turn of 160 degrees at a post doesn't go over the top, whichever way the
   expect tube.pinches == pinches_at([1], :over_twisted)
 }
 
-// The same shape in another place, where its numbers round differently.
+// The same shape in another place, where its float error is different.
 data Placing { turn: F64, scale: F64, shift: Vec3 }
 
 fn random_placing(edit rng: random.Rng) -> Placing {
@@ -95,7 +95,7 @@ test "a straight stretch never flips the frame, whatever its pitch" (seed: u32, 
     bearing = tau * rng.float()
     path.push(path[2] + heading(bearing + pi, between(edit rng, 1.1, 1.6)))
 
-    // Where the allowance for rounding ends, rounding decides which segments are past it.
+    // Where the allowance ends, float error decides which segments are past it.
     limit = pick(edit rng, [70.0.to_radians(), pi / 2.0 - 0.02, rng.float() * pi / 2.0])
     direction = heading(bearing, limit + pick(edit rng, [0.0, 1e-6]))
     for at in 1..=6 { path.push(path[3] + direction * F64(at)) }

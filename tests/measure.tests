@@ -37,7 +37,7 @@ fn pierces(from: Vec3, to: Vec3, mesh: Mesh, triangle: Triangle) -> Bool {
   (a, b, c) = corners_of(mesh, triangle)
   if signed_volume(a, b, c, from) * signed_volume(a, b, c, to) >= 0.0 { return false }
 
-  // These are of unit vectors, so that what's put down to rounding doesn't depend on the size.
+  // These are of unit vectors, so what's put down to float error doesn't depend on the size.
   sides = [(a, b), (b, c), (c, a)].map(((start, end)) => {
     toward(from, start).cross(toward(from, end)).dot(toward(from, to))
   })

@@ -166,7 +166,7 @@ test "a scale of 0 is a pinch anywhere but at an end" {
   expect indexes(sweep(path, square(), Options { scales, ends: :looped }), :no_width) == [0, 2, 4]
 }
 
-test "a scale that misses 0 only by rounding is a pinch too" {
+test "a scale that misses 0 only by float error is a pinch too" {
   path = List.filled_by(21, at => point(1, 1, at))
   sausages = List.filled_by(21, at => (pi * F64(at) / 10.0).sin().abs())
   expect sweep(path, square(), Options { scales: sausages }).pinches

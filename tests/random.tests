@@ -152,31 +152,34 @@ test "a normal is only used at the position that it was worked out for" (seed: u
   }
 }
 
-test "a repeat that's off by rounding gives the same tube as an exact one" (seed: u32, ends: Ends) {
-  var rng = random.new(seed)
-  for _ in 0..tubes_per_seed {
-    exact = random_job(edit rng, ends)
-    var rounded = copy exact
-    for at, point in exact.path {
-      if exact.path[..at].has(point) { rounded.path[at] = point * (1.0 + 1e-14) }
-    }
-
-    expect rounded.run() == exact.run()
-  }
-}
-
-test "scales that are off by rounding give the same pinches and rings as exact ones" (
+test "a repeat that's off by float error gives the same tube as an exact one" (
   seed: u32,
   ends: Ends,
 ) {
   var rng = random.new(seed)
   for _ in 0..tubes_per_seed {
     exact = random_job(edit rng, ends)
-    var rounded = copy exact
-    error = (exact.options.scales.max() else 0.0) * 1e-13
-    for edit scale in rounded.options.scales { scale += error * rng.float() }
+    var inexact = copy exact
+    for at, point in exact.path {
+      if exact.path[..at].has(point) { inexact.path[at] = point * (1.0 + 1e-14) }
+    }
 
-    (tube, expected) = (rounded.run(), exact.run())
+    expect inexact.run() == exact.run()
+  }
+}
+
+test "scales that are off by float error give the same pinches and rings as exact ones" (
+  seed: u32,
+  ends: Ends,
+) {
+  var rng = random.new(seed)
+  for _ in 0..tubes_per_seed {
+    exact = random_job(edit rng, ends)
+    var inexact = copy exact
+    error = (exact.options.scales.max() else 0.0) * 1e-13
+    for edit scale in inexact.options.scales { scale += error * rng.float() }
+
+    (tube, expected) = (inexact.run(), exact.run())
     expect tube.pinches == expected.pinches
     expect tube.mesh.positions.size == expected.mesh.positions.size
     for at, position in tube.mesh.positions {

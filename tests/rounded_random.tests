@@ -150,7 +150,7 @@ test "an arc that's tighter than a cable's own radius is reported" (seed: u32, e
   }
 }
 
-test "a level path stays upright and whole, through arcs, repeats and reversals" (
+test "a horizontal path stays upright and whole, through arcs, repeats and reversals" (
   points: [GridPoint],
 ) {
   path =

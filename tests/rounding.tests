@@ -108,7 +108,7 @@ test "scale and twist change evenly between frames, and a step is at the middle 
   tube = rounded(path, [1.0], options)
   expect tube.pinches.is_empty() and tube.mesh.positions.size == 6 * 4 + 2
 
-  // The path is level, so a miter leaves the heights of the profile's x and y axes as they were.
+  // The path is horizontal, so a miter leaves the heights of the profile's axes as they were.
   heights = tube.mesh.positions[..24].chunks(4).map(ring => {
     ((ring[0].y - ring[1].y) / 0.2, (ring[0].y - ring[3].y) / 0.05)
   })

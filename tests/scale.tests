@@ -18,7 +18,7 @@ test "a point that's repeated with a new scale makes a step" {
   expect tube.frames[1] == tube.frames[2]
 }
 
-test "a loop's closing point makes a step only if its scale differs by more than rounding" {
+test "a loop's closing point makes a step only if its scale differs by more than float error" {
   (last_scale, ring_count) = each((1.0, 4), (1.0 + 1e-15, 4), (1.5, 5))
   ring = circle(9.0, 4)
   options = Options { ends: :looped, scales: [1.0, 1.1, 1.2, 1.3, last_scale] }

@@ -16,7 +16,7 @@ fn square_loop(first: F64) -> List<Vec3> {
 
 fn even_twists(count: Int, step: F64) -> List<F64> { List.filled_by(count, at => step * F64(at)) }
 
-// `banks` has how far each frame should be turned from level.
+// `banks` has how far each frame should be turned from upright.
 fn check_banks(path: [Vec3], twists: [F64], banks: [F64]) {
   tube = sweep(path, rail(), Options { ends: :looped, twists })
   expect tube.pinches.is_empty()

@@ -64,14 +64,14 @@ test "twist thickens a flat strip between its rings, with nothing reported" {
   expect 2.4 < volume(tube.mesh) / volume(sweep(path, strip).mesh) < 2.5
 }
 
-test "a loop that repeats its first point, give or take rounding, is the same loop" {
+test "a loop that repeats its first point, give or take float error, is the same loop" {
   (path, options) = (circle(5.0, 12), Options { ends: :looped })
   closed = sweep(path + [vec3((2.0 * pi).cos(), (2.0 * pi).sin(), 0.0) * 5.0], square(), options)
   expect closed.mesh == sweep(path, square(), options).mesh
   expect closed.frames[12] == closed.frames[0]
 }
 
-test "a loop that's too small to have any rounding still closes" {
+test "a loop that's too small to have any float error still closes" {
   path = path_of([(0, 0, 0), (1, 0, 0), (0, 1, 0), (0, 0, 0)]).map(corner => corner * 5e-324)
   expect sweep(path, square(), Options { ends: :looped }).mesh.positions.size == 3 * 4
 }

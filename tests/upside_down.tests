@@ -61,7 +61,7 @@ test "a point isn't reported if my own twist rights it, or is what turns it over
   expect is_close(tube.frames[0].binormal, point(0, -1, 0))
 }
 
-test "a rail on its side is only upside down once it's over 1e-6 radians below level" {
+test "a rail on its side is only upside down once it's over 1e-6 radians below horizontal" {
   (below, is_reported) = each((0.0, false), (9e-7, false), (1.1e-6, true))
   options = Options { twists: List.filled(6, each(1.0, -1.0) * (pi / 2.0 - below)) }
   pinches = leveled(rail_with_return(), options).pinches

@@ -1,6 +1,6 @@
 // Finds faces that pass through each other between two rings.
 import ../cycles { after }
-import ../geometry { Vec2, Vec3, rescaled, rounding_share, unit }
+import ../geometry { Vec2, Vec3, float_error_share, rescaled, unit }
 import ../mesh { Mesh }
 import ../profile { reach_of }
 import ../skeleton { Skeleton }
@@ -81,7 +81,7 @@ fn Band.turns_back(self) -> Bool {
   @triangles.any(([a, b, c]) => {
     corner = @positions[a]
     facing = rescaled(@positions[b] - corner).cross(rescaled(@positions[c] - corner))
-    centers.any(center => facing.dot(rescaled(center - corner)) > rounding_share)
+    centers.any(center => facing.dot(rescaled(center - corner)) > float_error_share)
   })
 }
 
@@ -174,7 +174,7 @@ fn edge_pierces(start: Vec3, end: Vec3, a: Vec3, b: Vec3, c: Vec3) -> Bool {
   // The edge has to pass each side of the triangle in the same way.
   along = rescaled(if from < 0.0 { end - start } else { start - end })
   (to_a, to_b, to_c) = (rescaled(a - start), rescaled(b - start), rescaled(c - start))
-  along.dot(to_a.cross(to_b)) > rounding_share
-    and along.dot(to_b.cross(to_c)) > rounding_share
-    and along.dot(to_c.cross(to_a)) > rounding_share
+  along.dot(to_a.cross(to_b)) > float_error_share
+    and along.dot(to_b.cross(to_c)) > float_error_share
+    and along.dot(to_c.cross(to_a)) > float_error_share
 }

@@ -1,6 +1,6 @@
 // Finds the problems that a caller's scales can make: a tube with no width, and a step that folds.
 import ../cycles { after, before }
-import ../geometry { Vec2, rounding_share }
+import ../geometry { Vec2, float_error_share }
 import ../profile { reach_of, side_direction }
 import ../rings { Ring }
 import ../skeleton { Skeleton }
@@ -46,7 +46,7 @@ fn scale_beside(ring: Ring, neighbor: Ring, is_cap: Bool) -> F64 {
 }
 
 fn leaves_out_origin(corners: [Vec2]) -> Bool {
-  tolerance = reach_of(corners) * rounding_share
+  tolerance = reach_of(corners) * float_error_share
   for side, corner in corners {
     if corner.cross(side_direction(corners, side)) < -tolerance { return true }
   }
