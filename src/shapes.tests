@@ -2,7 +2,7 @@
 import math { tau }
 import vectors { vec3 }
 import ./geometry { Vec3 }
-import ./spine { Joint }
+import ./spine { Frame, Joint }
 
 // Generated paths use a small grid, so that they often repeat a point, run straight or turn back.
 pub type Coordinate = Int where -1 <= it <= 1
@@ -26,8 +26,13 @@ pub fn sample(count: Int, curve: fn(F64) -> Vec3) -> List<Vec3> {
   List.filled_by(count, at => curve(tau * F64(at) / F64(count)))
 }
 
+// This stands on its edge, and `flat_ring` is horizontal.
 pub fn circle(radius: F64, count: Int) -> List<Vec3> {
   sample(count, angle => vec3(angle.cos(), angle.sin(), 0.0) * radius)
+}
+
+pub fn flat_ring(radius: F64, count: Int) -> List<Vec3> {
+  sample(count, angle => heading(angle, 0.0) * radius)
 }
 
 pub fn trefoil(count: Int) -> List<Vec3> {
@@ -37,6 +42,19 @@ pub fn trefoil(count: Int) -> List<Vec3> {
 }
 
 pub fn is_close(a: Vec3, b: Vec3) -> Bool { (a - b).length() <= 1e-9 }
+
+// This is for figures that are written to four or five places.
+pub fn is_about(a: Vec3, b: Vec3) -> Bool { (a - b).length() <= 1e-4 }
+
+pub fn lies_between(point: Vec3, start: Vec3, end: Vec3) -> Bool {
+  share = (point - start).dot(end - start) / (end - start).length_squared()
+  is_close(point, start.mix(end, share.clamp(0.0, 1.0)))
+}
+
+pub fn is_orthonormal(frame: Frame) -> Bool {
+  [frame.tangent, frame.normal, frame.binormal].all(axis => axis.length().is_near(1.0, 1e-12))
+    and is_close(frame.normal.cross(frame.binormal), frame.tangent)
+}
 
 // Rodrigues' formula, which the package doesn't use.
 pub fn rotate(vector: Vec3, axis: Vec3, angle: F64) -> Vec3 {

@@ -1,15 +1,12 @@
 import math { tau }
 import vectors { vec3 }
 import ./repeats { find_runs }
-import ./shapes { GridPoint, grid_path, is_close, path_of, point, sample, spin_after }
+import ./shapes {
+  GridPoint, grid_path, is_close, is_orthonormal, path_of, point, sample, spin_after,
+}
 
 fn joints_of(path: [Vec3], is_loop: Bool = false) -> List<Joint> {
   trace_joints(find_runs(path, is_loop).starts.map(index => path[index]), is_loop, point(0, 1, 0))
-}
-
-fn is_orthonormal(frame: Frame) -> Bool {
-  [frame.tangent, frame.normal, frame.binormal].all(axis => axis.length().is_near(1.0, 1e-12))
-    and is_close(frame.normal.cross(frame.binormal), frame.tangent)
 }
 
 test "a path along z keeps the profile's own axes" {

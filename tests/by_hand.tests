@@ -2,23 +2,9 @@
 // out the arcs, spread the scales and twists over them, and trace each pinch back. It also works
 // out the twist that keeps each ring level, and where that leaves the tube upside down.
 import math { pi }
-import random
-import tubes { Ends, Frame, Options, Pinch, PinchReason, Tube, Vec3 }
-import ../src/shapes { rotate, spin_between, turn_with }
-import ./jobs { Job, between, random_job }
-
-// Its radii go from too tight for the profile to too large for the path.
-pub fn rounded_job(edit rng: random.Rng, ends: Ends) -> Job {
-  var job = random_job(edit rng, ends)
-  count = if rng.chance(0.3) { 1 } else { job.path.size }
-  job.options.bend_radii = List.filled_by(count, _ => {
-    if rng.chance(0.15) { 0.0 } else { between(edit rng, -3.0, 3.0).exp() }
-  })
-
-  job.options.arc_step = between(edit rng, -2.0, 1.1).exp()
-  job.options.miter_limit = if rng.chance(0.8) { 4.0 } else { between(edit rng, 1.0, 1.2) }
-  job
-}
+import tubes { Frame, Options, Pinch, PinchReason, Tube, Vec3 }
+import ../src/shapes { is_close, rotate, spin_between, turn_with }
+import ./helpers/jobs { Job }
 
 // Returns the path indexes of the points on either side of one, unless it's an end or a repeat.
 fn neighbors(job: Job, index: Int) -> (Int, Int)? {
@@ -330,4 +316,19 @@ pub fn round_by_hand(job: Job) -> Tube {
   firsts = job.path.map(point => job.path.find(point) else panic("the point is in the path"))
   frames = firsts.map(index => tube.frames[frame_place(places, index)])
   Tube { mesh: tube.mesh, frames, pinches, bend_radii: firsts.map(index => radius_at(job, index)) }
+}
+
+pub fn check_against_model(job: Job) -> Tube {
+  (tube, expected) = (job.run(), round_by_hand(job))
+  expect tube.pinches == expected.pinches
+  expect tube.mesh.positions.size == expected.mesh.positions.size
+  for at, position in expected.mesh.positions { expect is_close(tube.mesh.positions[at], position) }
+  for at, frame in expected.frames {
+    expect is_close(tube.frames[at].origin, frame.origin)
+    expect is_close(tube.frames[at].tangent, frame.tangent)
+    expect is_close(tube.frames[at].normal, frame.normal)
+    expect tube.bend_radii[at].is_near(expected.bend_radii[at], 1e-9 * tube.bend_radii[at])
+  }
+
+  tube
 }

@@ -1,57 +1,18 @@
 // Checks twist, loops and `up` on the frames that `sweep` returns.
 import math { pi }
 import random
-import tubes { Ends, Frame, Options, Profile, Tube, Vec3, sweep }
+import tubes { Ends, Options, Vec3, sweep }
 import vectors { vec3 }
 import ../src/shapes {
-  GridPoint, circle, grid_path, is_close, path_of, point, spin_between, trefoil,
+  GridPoint, circle, grid_path, is_close, is_orthonormal, path_of, point, trefoil,
 }
-import ./jobs { Job, Ring, random_job, tubes_per_seed }
-
-fn square() -> Profile { Profile.rectangle(0.2, 0.2) }
-
-// How far the frame was asked to spin over a segment, and how much further it did, from -π to π.
-pub data Spin { index: Int, length: F64, asked: F64, extra: F64 }
-
-pub fn measure_spins(job: Job, tube: Tube) -> List<Spin> {
-  var spins = List<Spin>()
-  for (near, far) in job.segments() {
-    (from, to) = (tube.frames[near.index], tube.frames[far.index])
-    tangents = [from.tangent, job.direction(near, far), to.tangent]
-    length = (to.origin - from.origin).length()
-    asked = asked_twist(job, near, far, length, spins)
-    extra = within_half_turn(spin_between(from.normal, to.normal, tangents) - asked)
-    spins.push(Spin { index: near.index, length, asked, extra })
-  }
-
-  spins
-}
-
-// These are the rules in NOTES.md, apart from a tie, which half_turns.tests checks by its total.
-fn asked_twist(job: Job, near: Ring, far: Ring, length: F64, earlier: [Spin]) -> F64 {
-  twists = job.options.twists
-  if job.path[near.index..].find(job.path[far.index]) is some(ahead) {
-    return twists[near.index + ahead] - twists[near.index]
-  }
-
-  // The segment closes a loop that doesn't repeat its first point.
-  fastest = earlier.map(spin => spin.asked.abs() / spin.length).max() else 0.0
-  largest = earlier.map(spin => spin.asked.abs()).max() else 0.0
-  mean_rate = earlier.sum(spin => spin.asked.abs()) / earlier.sum(spin => spin.length)
-  limit = min(fastest * length, max(largest, mean_rate * length))
-  within_half_turn(twists[0] - twists[near.index]).clamp(-limit, limit)
-}
-
-fn within_half_turn(angle: F64) -> F64 { angle.sin().atan2(angle.cos()) }
+import ./helpers/examples { square }
+import ./helpers/jobs { random_job, tubes_per_seed }
+import ./helpers/spins { measure_spins }
 
 // The profile's y axis for a tangent, before any twist.
 fn nearest_to(up: Vec3, tangent: Vec3) -> Vec3 {
   (up - tangent * up.dot(tangent)).normalize() else panic("up isn't along the path")
-}
-
-fn is_orthonormal(frame: Frame) -> Bool {
-  [frame.tangent, frame.normal, frame.binormal].all(axis => axis.length().is_near(1.0, 1e-9))
-    and is_close(frame.normal.cross(frame.binormal), frame.tangent)
 }
 
 test "a frame is at its point, and looks halfway around the bend there" (seed: u32, ends: Ends) {
@@ -113,20 +74,20 @@ test "a horizontal path stays upright through repeats and reversals" (
 ) {
   path =
     path_of([(0, 0, 0), (3, 0, 1), (1, 0, 3)]) + grid_path(points.map(((x, _, z)) => (x, 0, z)))
-  frames = sweep(path, square(), Options { ends }).frames
+  frames = sweep(path, square(0.2), Options { ends }).frames
   expect frames.all(frame => is_close(frame.binormal, point(0, 1, 0)))
 }
 
 test "a loop that climbs into its first point is turned toward up about the bend there" {
   path = path_of([(0, 0, 0), (5, 0, 0), (0, -4, -3)])
-  first = sweep(path, square(), Options { ends: :looped }).frames[0]
+  first = sweep(path, square(0.2), Options { ends: :looped }).frames[0]
   expect is_close(first.tangent, vec3(5.0, 4.0, 3.0).normalize_or_zero())
   expect is_close(first.normal, vec3(0.6, 0.0, -1.0).normalize_or_zero())
 }
 
 test "a loop that goes straight back at its first point stays upright" {
   path = path_of([(0, 0, 0), (3, 0, 0), (5, 0, 2), (7, 0, 0)])
-  frames = sweep(path, square(), Options { ends: :looped }).frames
+  frames = sweep(path, square(0.2), Options { ends: :looped }).frames
   expect frames.all(frame => is_orthonormal(frame) and is_close(frame.binormal, point(0, 1, 0)))
 }
 
@@ -134,14 +95,14 @@ test "up still counts when it's very nearly along the path" {
   lean = each(point(1, 0, 0), point(0, -1, 0))
   options = Options { up: point(0, 0, 1) + lean * 1e-8 }
   expect is_close(
-    sweep(path_of([(0, 0, 0), (0, 0, 1)]), square(), options).frames[0].binormal,
+    sweep(path_of([(0, 0, 0), (0, 0, 1)]), square(0.2), options).frames[0].binormal,
     lean,
   )
 }
 
 test "after a repeat, each point still gets its own twist, and the repeat's is ignored" {
   path = path_of([(0, 0, 0), (0, 0, 0), (0, 0, 0), (0, 0, 1), (0, 0, 1), (0, 0, 2)])
-  frames = sweep(path, square(), Options { twists: [0.1, 0.2, 0.3, 0.4, 0.5, 0.6] }).frames
+  frames = sweep(path, square(0.2), Options { twists: [0.1, 0.2, 0.3, 0.4, 0.5, 0.6] }).frames
   for at, angle in [0.1, 0.1, 0.1, 0.4, 0.4, 0.6] {
     expect is_close(frames[at].normal, vec3(angle.cos(), angle.sin(), 0.0))
   }
@@ -150,7 +111,7 @@ test "after a repeat, each point still gets its own twist, and the repeat's is i
 test "the twist of a loop's closing point says how far the last segment turns" {
   ring = circle(9.0, 4)
   options = Options { ends: :looped, up: point(0, 0, 1), twists: [0.0, 0.0, 0.0, 0.0, 1.0] }
-  frames = sweep(ring + [ring[0]], square(), options).frames
+  frames = sweep(ring + [ring[0]], square(0.2), options).frames
 
   // A radian doesn't close the loop, so each of the four segments takes a quarter of it back.
   for at in 0..4 {
@@ -160,7 +121,7 @@ test "the twist of a loop's closing point says how far the last segment turns" {
 
 test "a knot has no seam when all of its twists are one huge angle" {
   options = Options { ends: :looped, twists: List.filled(200, each(1e17, 1e100)) }
-  frames = sweep(trefoil(200), square(), options).frames
+  frames = sweep(trefoil(200), square(0.2), options).frames
   expect (frames[199].normal - frames[0].normal).length() < 0.1
 }
 

@@ -3,13 +3,13 @@ import math { pi, tau }
 import random
 import tubes { Options, Profile, Vec3 }
 import vectors { vec3 }
-import ../src/shapes { is_close, path_of, point, rotate, sample }
-import ./frames { measure_spins }
-import ./jobs { Job, random_job, tubes_per_seed }
+import ../src/shapes { flat_ring, is_close, path_of, point, rotate }
+import ./helpers/jobs { Job, random_job, tubes_per_seed }
+import ./helpers/spins { measure_spins }
 
-fn flat_ring() -> List<Vec3> { sample(64, a => vec3(3.0 * a.cos(), 0.0, 3.0 * a.sin())) }
-
-fn closed_ring() -> List<Vec3> { flat_ring() + [vec3(3.0 * tau.cos(), 0.0, 3.0 * tau.sin())] }
+fn closed_ring() -> List<Vec3> {
+  flat_ring(3.0, 64) + [vec3(3.0 * tau.cos(), 0.0, 3.0 * tau.sin())]
+}
 
 // Its twists go evenly from 0 to `total`.
 fn twisted_loop(path: [Vec3], total: F64) -> Job {
@@ -41,7 +41,7 @@ test "a ring's total doesn't depend on its tilt, or on whether it repeats its fi
   (total, turns) = each((pi, 0.0), (3.0 * pi, 1.0), (pi + 0.01, 1.0), (pi + 9e-7, 0.0))
   (sign, repeats_first) = (each(1.0, -1.0), each(true, false))
   for tilt in 0..20 {
-    ring = flat_ring().map(point => rotate(point, vec3(0.6, 0.0, 0.8), 0.3 * F64(tilt)))
+    ring = flat_ring(3.0, 64).map(point => rotate(point, vec3(0.6, 0.0, 0.8), 0.3 * F64(tilt)))
     path = if repeats_first { ring + [ring[0]] } else { ring }
     expect turns_of(twisted_loop(path, sign * total)).is_near(sign * turns, 1e-9)
   }

@@ -1,15 +1,10 @@
 // Examples of rails that are kept level.
 import math { tau }
-import tubes { Frame, Options, Pinch, Profile, Tube, Vec3, sweep }
+import tubes { Options, Pinch, Tube, Vec3, sweep }
 import vectors { vec3 }
-import ../src/shapes { is_close, path_of, point }
-import ./rounding { is_about }
-
-pub fn rail() -> Profile { Profile.rectangle(0.06, 0.04) }
-
-pub fn leveled(path: [Vec3], options: Options = Options {}) -> Tube {
-  sweep(path, rail(), Options { ..options, keep_level: true })
-}
+import ../src/shapes { is_about, is_close, path_of, point }
+import ./helpers/examples { leveled, rail }
+import ./helpers/measure { bank_of, is_upright }
 
 fn winder() -> List<Vec3> {
   [point(0, 0, 0), point(3, 2, 0), vec3(3.0, 2.7, 1.0), vec3(0.0, 4.7, 1.0), vec3(-1.0, 4.7, 1.0)]
@@ -23,11 +18,6 @@ fn has_winder_axes(tube: Tube) -> Bool {
 
   true
 }
-
-// How far a frame is turned from level and right way up.
-fn bank_of(frame: Frame) -> F64 { frame.normal.y.atan2(frame.binormal.y) }
-
-pub fn is_upright(tube: Tube) -> Bool { tube.frames.all(frame => bank_of(frame).abs() < 1e-9) }
 
 test "a spiral stair's rail stays level, and rolls onto its side without the option" {
   spiral = List.filled_by(65, at => {

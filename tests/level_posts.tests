@@ -1,14 +1,14 @@
 // Level tubes with rings that are vertical, where every angle is level, or that go over the top.
 import math { pi, tau }
 import random
-import tubes { Ends, Options, Pinch, Profile, Tube, Vec3, sweep }
+import tubes { Ends, Options, Pinch, Vec3, sweep }
 import vectors { vec3 }
 import ../src/shapes {
-  GridPoint, circle, grid_path, heading, is_close, path_of, point, sample, spin_between,
+  GridPoint, circle, grid_path, heading, is_about, is_close, path_of, point, sample,
 }
-import ./jobs { between, tubes_per_seed }
-import ./level { is_upright, leveled, rail }
-import ./rounding { is_about }
+import ./helpers/examples { leveled, rail }
+import ./helpers/jobs { between, tubes_per_seed }
+import ./helpers/measure { is_upright }
 
 test "a post by itself is left as it is" {
   sign = each(1, -1)

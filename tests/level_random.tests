@@ -1,20 +1,11 @@
 // Checks random tubes that are kept level.
 import math { tau }
 import random
-import tubes { Ends, Options, Profile, Tube, Vec3, sweep }
+import tubes { Ends, Options, Profile, Vec3, sweep }
 import vectors { vec3 }
-import ./by_hand { rounded_job }
-import ./jobs { Job, between, random_job, tubes_per_seed }
-import ./outward { check_segments }
-import ./rounded_random { check_against_model }
-
-fn leveled_job(edit rng: random.Rng, ends: Ends) -> Job {
-  var job = rounded_job(edit rng, ends)
-  if rng.chance(0.3) { job.options.bend_radii = [0.0] }
-  job.options.up = vec3(rng.normal(), rng.normal(), rng.normal())
-  job.options.keep_level = true
-  job
-}
+import ./by_hand { check_against_model }
+import ./helpers/jobs { between, leveled_job, random_job, tubes_per_seed }
+import ./helpers/segments { check_segments }
 
 test "a level tube is the one that working out each twist by hand would give" (
   seed: u32,

@@ -3,10 +3,9 @@ import math { pi, tau }
 import random
 import tubes { Ends, Options, Profile, Vec3, sweep }
 import vectors { vec2, vec3 }
-import ../src/shapes { heading, is_close, path_of, point, rotate, sample }
-import ./jobs { between, tubes_per_seed }
-import ./level { leveled }
-import ./rounding { is_about, pinches_at }
+import ../src/shapes { flat_ring, heading, is_about, is_close, path_of, point, rotate, sample }
+import ./helpers/examples { leveled, pinches_at }
+import ./helpers/jobs { between, tubes_per_seed }
 
 // A ramp with a landing that runs back over it.
 fn ramp(pitch: F64, length: F64) -> List<Vec3> {
@@ -105,8 +104,6 @@ test "a straight stretch never flips the frame, whatever its pitch" (seed: u32, 
   }
 }
 
-fn flat_ring(count: Int) -> List<Vec3> { sample(count, angle => heading(angle, 0.0)) }
-
 fn profile_of(ring: [Vec3]) -> Profile {
   Profile.polygon(ring.map(point => vec2(point.x, point.z)))
 }
@@ -114,8 +111,8 @@ fn profile_of(ring: [Vec3]) -> Profile {
 test "bends and corners of 30 degrees are only edges if the crease angle is less" {
   (degrees, ring_normals, bar_normals) = each((30.0, 192, 26), (29.9, 384, 50))
   options = Options { crease_angle: degrees.to_radians() }
-  ring = sweep(flat_ring(12), Profile.circle(0.05), Options { ..options, ends: :looped })
-  bar = sweep(path_of([(0, 0, 0), (0, 0, 1)]), profile_of(flat_ring(12)), options)
+  ring = sweep(flat_ring(1.0, 12), Profile.circle(0.05), Options { ..options, ends: :looped })
+  bar = sweep(path_of([(0, 0, 0), (0, 0, 1)]), profile_of(flat_ring(1.0, 12)), options)
   expect (ring.mesh.normals.size, bar.mesh.normals.size) == (ring_normals, bar_normals)
   expect ring.pinches.is_empty() and bar.pinches.is_empty()
 }
@@ -124,7 +121,7 @@ test "equal bends and corners are edges just when they're past the crease angle"
   var rng = random.new(seed)
   (past, copies) = each((0.0, 1), (9e-7, 1), (1.1e-6, 2))
   count = rng.between(3, 40)
-  ring = random_placing(edit rng).of(flat_ring(count))
+  ring = random_placing(edit rng).of(flat_ring(1.0, count))
   crease_angle = tau / F64(count) - past
   hoop = sweep(ring, Profile.circle(0.05), Options { ends: :looped, crease_angle })
   expect hoop.mesh.normals.size == 16 * count * copies
@@ -154,7 +151,7 @@ test "what's straight is smooth at a crease angle of 0, and so is a half turn at
 test "equal bends are too sharp just when they're past the miter limit" (seed: u32) {
   var rng = random.new(seed)
   count = rng.between(3, 12)
-  ring = random_placing(edit rng).of(flat_ring(count))
+  ring = random_placing(edit rng).of(flat_ring(1.0, count))
   (past, reports) = each((0.0, 0), (2e-6, count))
   miter_limit = 1.0 / ((tau / F64(count) - past) / 2.0).cos()
   tube = sweep(ring, Profile.circle(0.05), Options { ends: :looped, miter_limit })

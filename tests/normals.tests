@@ -2,7 +2,7 @@ import math { pi }
 import tubes { Ends, Mesh, Options, Profile, Vec3, sweep }
 import vectors { vec3 }
 import ../src/shapes { GridPoint, circle, grid_path, is_close, path_of, point }
-import ./measure { facing }
+import ./helpers/measure { facing }
 
 // Checks the normal at each corner of each triangle, given its position and the triangle's facing.
 fn all_normals(mesh: Mesh, is_right: fn(Vec3, Vec3, Vec3) -> Bool) -> Bool {

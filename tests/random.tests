@@ -1,12 +1,12 @@
 // Checks the rules on random tubes, by measuring the mesh and not by repeating the package's sums.
 import math { pi }
 import random
-import tubes { Ends, Options, Pinch, PinchReason, Profile, Tube, Vec3, sweep }
+import tubes { Ends, Options, Pinch, PinchReason, Profile, Tube, sweep }
 import vectors { vec3 }
 import ../src/shapes { is_close, turn_with, unpaired_edges }
-import ./frames { measure_spins }
-import ./jobs { Job, Ring, between, random_job, tubes_per_seed }
-import ./measure { facing, height_above, is_collapsed, lies_back_to_back, volume }
+import ./helpers/jobs { Job, Ring, between, random_job, tubes_per_seed }
+import ./helpers/measure { facing, height_above, is_collapsed, lies_back_to_back, volume }
+import ./helpers/spins { measure_spins }
 
 // Whether the rings at the two ends of a segment reach through each other's planes, or an edge
 // between them runs backward.

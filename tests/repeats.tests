@@ -3,10 +3,9 @@ import random
 import tubes { Ends, Options, Pinch, Profile, SweepError, Vec3, sweep }
 import vectors { vec3 }
 import ../src/shapes { path_of, point, unpaired_edges }
-import ./frames { measure_spins }
-import ./jobs { Job, between, random_job, tubes_per_seed }
-
-fn bar() -> Profile { Profile.rectangle(0.2, 0.05) }
+import ./helpers/examples { bar }
+import ./helpers/jobs { Job, between, random_job, tubes_per_seed }
+import ./helpers/spins { measure_spins }
 
 fn points_of(points: [(F64, F64, F64)]) -> List<Vec3> { points.map(((x, y, z)) => vec3(x, y, z)) }
 

@@ -1,26 +1,13 @@
 // Checks random tubes with rounded corners.
 import math { pi }
 import random
-import tubes { Ends, Options, Pinch, PinchReason, Profile, Tube, Vec3 }
+import tubes { Ends, Options, Pinch, PinchReason, Profile, Vec3 }
 import vectors { vec3 }
-import ../src/shapes { GridPoint, grid_path, is_close, path_of, point, unpaired_edges }
-import ./by_hand { asked_at, round_by_hand, rounded_job, turn_at }
-import ./jobs { Job, between, tubes_per_seed }
-
-pub fn check_against_model(job: Job) -> Tube {
-  (tube, expected) = (job.run(), round_by_hand(job))
-  expect tube.pinches == expected.pinches
-  expect tube.mesh.positions.size == expected.mesh.positions.size
-  for at, position in expected.mesh.positions { expect is_close(tube.mesh.positions[at], position) }
-  for at, frame in expected.frames {
-    expect is_close(tube.frames[at].origin, frame.origin)
-    expect is_close(tube.frames[at].tangent, frame.tangent)
-    expect is_close(tube.frames[at].normal, frame.normal)
-    expect tube.bend_radii[at].is_near(expected.bend_radii[at], 1e-9 * tube.bend_radii[at])
-  }
-
-  tube
+import ../src/shapes {
+  GridPoint, grid_path, is_close, lies_between, path_of, point, unpaired_edges,
 }
+import ./by_hand { asked_at, check_against_model, turn_at }
+import ./helpers/jobs { Job, between, rounded_job, tubes_per_seed }
 
 test "a rounded tube is the one that rounding by hand would give" (seed: u32, ends: Ends) {
   var rng = random.new(seed)
@@ -71,11 +58,6 @@ fn center_line(job: Job) -> List<Vec3> {
     mesh.positions.size / 4,
     at => mesh.positions[4 * at].mix(mesh.positions[4 * at + 2], 0.5),
   )
-}
-
-pub fn lies_between(point: Vec3, start: Vec3, end: Vec3) -> Bool {
-  share = (point - start).dot(end - start) / (end - start).length_squared()
-  is_close(point, start.mix(end, share.clamp(0.0, 1.0)))
 }
 
 test "rounding keeps a tube's ends, and part of each segment on its line" (seed: u32, ends: Ends) {

@@ -1,10 +1,9 @@
 // Examples of corners that are rounded to a bend radius.
-import math { pi, tau }
-import tubes { Mesh, Options, Pinch, PinchReason, Profile, SweepError, Tube, Vec3, sweep }
+import math { pi }
+import tubes { Mesh, Options, Pinch, Profile, SweepError, Tube, Vec3, sweep }
 import vectors { vec3 }
-import ../src/shapes { path_of, point, sample }
-
-fn bar() -> Profile { Profile.rectangle(0.2, 0.05) }
+import ../src/shapes { flat_ring, is_about, path_of, point }
+import ./helpers/examples { bar, pinches_at }
 
 fn elbow() -> List<Vec3> { path_of([(0, 0, 0), (2, 0, 0), (2, 0, 2)]) }
 
@@ -12,13 +11,7 @@ fn rounded(path: [Vec3], bend_radii: [F64], options: Options = Options {}) -> Tu
   sweep(path, bar(), Options { ..options, bend_radii })
 }
 
-pub fn pinches_at(indexes: [Int], reason: PinchReason) -> List<Pinch> {
-  indexes.map(index => Pinch { index, reason })
-}
-
 fn indexes_below(count: Int) -> List<Int> { List.filled_by(count, at => at) }
-
-pub fn is_about(a: Vec3, b: Vec3) -> Bool { (a - b).length() <= 1e-4 }
 
 fn are_about(numbers: [F64], expected: [F64]) -> Bool {
   numbers.size == expected.size
@@ -90,7 +83,7 @@ test "a square loop is rounded to a ring, which begins at its first frame" {
 }
 
 test "slight corners stay where they are, and can still have their radius cut" {
-  (ring, options) = (sample(64, a => vec3(a.cos(), 0.0, a.sin())), Options { ends: :looped })
+  (ring, options) = (flat_ring(1.0, 64), Options { ends: :looped })
   (fitting, cut) = (rounded(ring, [0.9], options), rounded(ring, [1.1], options))
   expect fitting.mesh == sweep(ring, bar(), options).mesh and fitting.pinches.is_empty()
   expect cut.mesh == fitting.mesh and cut.pinches == pinches_at(indexes_below(64), :radius_cut)

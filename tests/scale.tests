@@ -1,19 +1,18 @@
 import tubes { Options, Profile, sweep }
 import vectors { vec2 }
 import ../src/shapes { GridPoint, circle, grid_path, path_of, unpaired_edges }
-import ./measure { crosses_itself, volume }
-
-fn square() -> Profile { Profile.rectangle(1.0, 1.0) }
+import ./helpers/examples { square }
+import ./helpers/measure { crosses_itself, volume }
 
 test "a scale of 0 makes a tip" {
-  mesh = sweep(path_of([(0, 0, 0), (0, 0, 3)]), square(), Options { scales: [2.0, 0.0] }).mesh
+  mesh = sweep(path_of([(0, 0, 0), (0, 0, 3)]), square(1.0), Options { scales: [2.0, 0.0] }).mesh
   expect volume(mesh).is_near(4.0, 1e-9)
   expect unpaired_edges(mesh.triangles).is_empty()
 }
 
 test "a point that's repeated with a new scale makes a step" {
   path = path_of([(0, 0, 0), (0, 0, 5), (0, 0, 5), (0, 0, 6)])
-  tube = sweep(path, square(), Options { scales: [1.0, 1.0, 3.0, 3.0] })
+  tube = sweep(path, square(1.0), Options { scales: [1.0, 1.0, 3.0, 3.0] })
   expect volume(tube.mesh).is_near(5.0 + 9.0, 1e-9)
   expect tube.frames[1] == tube.frames[2]
 }
@@ -22,20 +21,20 @@ test "a loop's closing point makes a step only if its scale differs by more than
   (last_scale, ring_count) = each((1.0, 4), (1.0 + 1e-15, 4), (1.5, 5))
   ring = circle(9.0, 4)
   options = Options { ends: :looped, scales: [1.0, 1.1, 1.2, 1.3, last_scale] }
-  expect sweep(ring + [ring[0]], square(), options).mesh.positions.size == 4 * ring_count
+  expect sweep(ring + [ring[0]], square(1.0), options).mesh.positions.size == 4 * ring_count
 }
 
 test "scales are compared by the largest of them, even if there's a tip" {
   path = path_of([(0, 0, 0), (0, 0, 5), (0, 0, 5), (0, 0, 6)])
   (scale, ring_count) = each((1.0 + 1e-13, 3), (1.0 + 1e-11, 4))
   options = Options { ends: :open, scales: [0.0, 1.0, scale, 1.0] }
-  expect sweep(path, square(), options).mesh.positions.size == 4 * ring_count
+  expect sweep(path, square(1.0), options).mesh.positions.size == 4 * ring_count
 }
 
 test "steps and tips leave no holes" (points: [(GridPoint, u8)]) {
   path = path_of([(0, 0, 0), (3, 2, 1), (3, 3, 0)]) + grid_path(points.map(item => item.0))
   scales = List.filled(3, 1.0) + points.map(item => F64(item.1 % 3))
-  mesh = sweep(path, square(), Options { ends: each(:capped, :looped), scales }).mesh
+  mesh = sweep(path, square(1.0), Options { ends: each(:capped, :looped), scales }).mesh
   expect unpaired_edges(mesh.triangles).is_empty()
 }
 
@@ -49,7 +48,7 @@ test "the faces of a ribbon that tapers into a bend don't cross" {
 
 test "a bad scale is refused" {
   line = path_of([(0, 0, 0), (0, 0, 1)])
-  expect sweep(line, square(), Options { scales: [1.0, 1.0, 1.0] }) fails :wrong_scale_count
+  expect sweep(line, square(1.0), Options { scales: [1.0, 1.0, 1.0] }) fails :wrong_scale_count
   scales: List<F64> = [1.0, each(-0.1, F64.nan(), 1e101)]
-  expect sweep(line, square(), Options { scales }) fails :bad_scale(1)
+  expect sweep(line, square(1.0), Options { scales }) fails :bad_scale(1)
 }

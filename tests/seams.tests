@@ -3,10 +3,9 @@ import math { pi, tau }
 import random
 import tubes { Options, Vec3, sweep }
 import vectors { vec3 }
-import ../src/shapes { heading, path_of, point, rotate }
-import ./jobs { between, tubes_per_seed }
-import ./level { rail }
-import ./rounding { is_about }
+import ../src/shapes { heading, is_about, path_of, point, rotate }
+import ./helpers/examples { rail }
+import ./helpers/jobs { between, tubes_per_seed }
 
 // It's flat, and its first segment has this length.
 fn square_loop(first: F64) -> List<Vec3> {

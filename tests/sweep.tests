@@ -4,9 +4,8 @@ import vectors { vec2, vec3 }
 import ../src/shapes {
   GridPoint, circle, grid_path, is_close, path_of, point, trefoil, unpaired_edges,
 }
-import ./measure { volume }
-
-fn square() -> Profile { Profile.rectangle(2.0, 2.0) }
+import ./helpers/examples { square }
+import ./helpers/measure { volume }
 
 test "a straight sweep of a rectangle is a box" {
   mesh = sweep(path_of([(0, 0, 0), (0, 0, 5)]), Profile.rectangle(4.0, 2.0)).mesh
@@ -26,7 +25,7 @@ test "a straight sweep of a rectangle is a box" {
 }
 
 test "a right angle is mitered like a picture frame" {
-  mesh = sweep(path_of([(0, 0, 0), (0, 0, 5), (5, 0, 5)]), square()).mesh
+  mesh = sweep(path_of([(0, 0, 0), (0, 0, 5), (5, 0, 5)]), square(2.0)).mesh
   for at, expected in path_of([(1, 1, 4), (-1, 1, 6), (-1, -1, 6), (1, -1, 4)]) {
     expect is_close(mesh.positions[4 + at], expected)
   }
@@ -34,12 +33,12 @@ test "a right angle is mitered like a picture frame" {
 
 test "a square loop has the volume of its four sides" {
   path = path_of([(0, 0, 0), (9, 0, 0), (9, 0, 9), (0, 0, 9)])
-  expect volume(sweep(path, square(), Options { ends: :looped }).mesh).is_near(144.0, 1e-9)
+  expect volume(sweep(path, square(2.0), Options { ends: :looped }).mesh).is_near(144.0, 1e-9)
 }
 
 test "up chooses where the profile's y axis points, whatever its length" {
   up = vec3(1.0, 0.0, 1.0) * each(1e-200, 1.0, 1e200)
-  frames = sweep(path_of([(0, 0, 0), (0, 0, 1)]), square(), Options { up }).frames
+  frames = sweep(path_of([(0, 0, 0), (0, 0, 1)]), square(2.0), Options { up }).frames
   expect is_close(frames[0].binormal, point(1, 0, 0))
 }
 
@@ -66,51 +65,53 @@ test "twist thickens a flat strip between its rings, with nothing reported" {
 
 test "a loop that repeats its first point, give or take float error, is the same loop" {
   (path, options) = (circle(5.0, 12), Options { ends: :looped })
-  closed = sweep(path + [vec3((2.0 * pi).cos(), (2.0 * pi).sin(), 0.0) * 5.0], square(), options)
-  expect closed.mesh == sweep(path, square(), options).mesh
+  closed = sweep(path + [vec3((2.0 * pi).cos(), (2.0 * pi).sin(), 0.0) * 5.0], square(2.0), options)
+  expect closed.mesh == sweep(path, square(2.0), options).mesh
   expect closed.frames[12] == closed.frames[0]
 }
 
 test "a loop that's too small to have any float error still closes" {
   path = path_of([(0, 0, 0), (1, 0, 0), (0, 1, 0), (0, 0, 0)]).map(corner => corner * 5e-324)
-  expect sweep(path, square(), Options { ends: :looped }).mesh.positions.size == 3 * 4
+  expect sweep(path, square(2.0), Options { ends: :looped }).mesh.positions.size == 3 * 4
 }
 
 test "repeating a point changes nothing, and repeats its frame" (at: u8, ends: Ends) {
   path = trefoil(20)
   index = Int(at) % 20
-  plain = sweep(path, square(), Options { ends })
-  repeated = sweep(path[..index + 1] + path[index..], square(), Options { ends })
+  plain = sweep(path, square(2.0), Options { ends })
+  repeated = sweep(path[..index + 1] + path[index..], square(2.0), Options { ends })
   expect repeated.mesh == plain.mesh
   expect repeated.frames == plain.frames[..index + 1] + plain.frames[index..]
 }
 
 test "a capped or looped tube has no holes, whatever its path" (points: [GridPoint]) {
   path = path_of([(3, 2, 1), (3, 3, 0), (0, 0, 0)]) + grid_path(points)
-  mesh = sweep(path, square(), Options { ends: each(:capped, :looped) }).mesh
+  mesh = sweep(path, square(2.0), Options { ends: each(:capped, :looped) }).mesh
   expect unpaired_edges(mesh.triangles).is_empty()
   expect mesh.positions.all(position => position.is_finite())
 }
 
 test "a path that goes nowhere is refused" {
   there_and_back = path_of([(0, 0, 0), (1, 0, 0), (0, 0, 0)])
-  expect sweep([], square()) fails :too_few_points(2)
-  expect sweep(path_of([(1, 2, 3), (1, 2, 3)]), square()) fails :too_few_points(2)
-  expect sweep(there_and_back, square(), Options { ends: :looped }) fails :too_few_points(3)
+  expect sweep([], square(2.0)) fails :too_few_points(2)
+  expect sweep(path_of([(1, 2, 3), (1, 2, 3)]), square(2.0)) fails :too_few_points(2)
+  expect sweep(there_and_back, square(2.0), Options { ends: :looped }) fails :too_few_points(3)
 }
 
 test "a bad number is refused, and named" {
   (line, bad) = (path_of([(0, 0, 0), (0, 0, 1)]), each(F64.nan(), -F64.infinity(), -1e101))
-  expect sweep(line + [vec3(0.0, bad, 0.0)], square()) fails :bad_point(2)
-  expect sweep(line, square(), Options { twists: [0.0, bad] }) fails :bad_twist(1)
-  expect sweep(line, square(), Options { miter_limit: bad }) fails :bad_miter_limit
+  expect sweep(line + [vec3(0.0, bad, 0.0)], square(2.0)) fails :bad_point(2)
+  expect sweep(line, square(2.0), Options { twists: [0.0, bad] }) fails :bad_twist(1)
+  expect sweep(line, square(2.0), Options { miter_limit: bad }) fails :bad_miter_limit
 }
 
 test "bad options are refused" {
   line = path_of([(0, 0, 0), (0, 0, 1)])
-  expect sweep(line, square(), Options { twists: [0.0] }) fails :wrong_twist_count
-  expect sweep(line, square(), Options { miter_limit: 0.9 }) fails :bad_miter_limit
-  expect sweep(line, square(), Options { up: vec3(0.0, each(0.0, F64.nan()), 0.0) }) fails :bad_up
+  expect sweep(line, square(2.0), Options { twists: [0.0] }) fails :wrong_twist_count
+  expect sweep(line, square(2.0), Options { miter_limit: 0.9 }) fails :bad_miter_limit
+  expect sweep(line, square(2.0), Options {
+    up: vec3(0.0, each(0.0, F64.nan()), 0.0),
+  }) fails :bad_up
 }
 
 test "a mesh that 32 bits can't index is refused before it's built" {

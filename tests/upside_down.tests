@@ -2,9 +2,8 @@
 import math { pi }
 import tubes { Options, Pinch, Vec3, sweep }
 import vectors { vec3 }
-import ../src/shapes { is_close, path_of, point }
-import ./level { leveled, rail }
-import ./rounding { is_about, pinches_at }
+import ../src/shapes { is_about, is_close, path_of, point }
+import ./helpers/examples { leveled, pinches_at, rail }
 
 fn half_turn_stair(newel: Vec3, well: F64) -> List<Vec3> {
   [

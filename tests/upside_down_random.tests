@@ -1,10 +1,9 @@
 // Checks that no level rail is left upside down in silence, by measuring what `sweep` returns.
 import random
 import tubes { Ends, Options, Pinch, Tube, Vec3 }
-import ../src/shapes { point }
-import ./jobs { tubes_per_seed }
-import ./level { leveled }
-import ./rounded_random { lies_between }
+import ../src/shapes { lies_between, point }
+import ./helpers/examples { leveled }
+import ./helpers/jobs { tubes_per_seed }
 
 // It has posts, returns, switchbacks and reversals, but no repeats.
 fn random_rail(edit rng: random.Rng) -> List<Vec3> {

@@ -1,6 +1,6 @@
 // Measurements of a finished tube, which use only what a caller sees.
 import math { pi }
-import tubes { Frame, Mesh, Triangle, Vec3 }
+import tubes { Frame, Mesh, Triangle, Tube, Vec3 }
 
 fn corners_of(mesh: Mesh, triangle: Triangle) -> (Vec3, Vec3, Vec3) {
   (mesh.positions[triangle[0]], mesh.positions[triangle[1]], mesh.positions[triangle[2]])
@@ -91,3 +91,8 @@ fn winding_number(mesh: Mesh, surface: [Triangle], point: Vec3) -> F64 {
 }
 
 fn toward(from: Vec3, to: Vec3) -> Vec3 { (to - from).normalize_or_zero() }
+
+// How far a frame is turned from level and right way up.
+pub fn bank_of(frame: Frame) -> F64 { frame.normal.y.atan2(frame.binormal.y) }
+
+pub fn is_upright(tube: Tube) -> Bool { tube.frames.all(frame => bank_of(frame).abs() < 1e-9) }

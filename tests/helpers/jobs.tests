@@ -33,6 +33,27 @@ pub fn random_job(edit rng: random.Rng, ends: Ends) -> Job {
   Job { path, profile: random_profile(edit rng), options: Options { ends, scales, twists } }
 }
 
+// Its radii go from too tight for the profile to too large for the path.
+pub fn rounded_job(edit rng: random.Rng, ends: Ends) -> Job {
+  var job = random_job(edit rng, ends)
+  count = if rng.chance(0.3) { 1 } else { job.path.size }
+  job.options.bend_radii = List.filled_by(count, _ => {
+    if rng.chance(0.15) { 0.0 } else { between(edit rng, -3.0, 3.0).exp() }
+  })
+
+  job.options.arc_step = between(edit rng, -2.0, 1.1).exp()
+  job.options.miter_limit = if rng.chance(0.8) { 4.0 } else { between(edit rng, 1.0, 1.2) }
+  job
+}
+
+pub fn leveled_job(edit rng: random.Rng, ends: Ends) -> Job {
+  var job = rounded_job(edit rng, ends)
+  if rng.chance(0.3) { job.options.bend_radii = [0.0] }
+  job.options.up = vec3(rng.normal(), rng.normal(), rng.normal())
+  job.options.keep_level = true
+  job
+}
+
 // This is a polygon that's been squashed and moved off center, sometimes past (0, 0).
 fn random_profile(edit rng: random.Rng) -> Profile {
   size = vec2(between(edit rng, 0.05, 1.0), between(edit rng, 0.05, 1.0))
