@@ -4,7 +4,7 @@ import random
 import tubes { Options, Profile, Vec3 }
 import vectors { vec3 }
 import ../src/shapes { flat_ring, is_close, path_of, point, rotate }
-import ./helpers/jobs { Job, random_job, tubes_per_seed }
+import ./helpers/jobs { Job, random_job, rounded_job, tubes_per_seed }
 import ./helpers/spins { measure_spins }
 
 fn closed_ring() -> List<Vec3> {
@@ -69,17 +69,19 @@ test "a loop's mirror image, twisted the other way, has the mirror image of its 
   var rng = random.new(seed)
   mirror = vec3(-1.0, 1.0, 1.0)
   for _ in 0..tubes_per_seed {
-    // Quarter turns often add up to a tie.
-    var job = random_job(edit rng, :looped)
-    job.options.twists = job.path.map(_ => F64(rng.between(-6, 6)) * pi / 2.0)
+    var jobs = [random_job(edit rng, :looped), rounded_job(edit rng, :looped)]
+    for edit job in jobs {
+      // Quarter turns often add up to a tie.
+      job.options.twists = job.path.map(_ => F64(rng.between(-6, 6)) * pi / 2.0)
 
-    var image = copy job
-    image.path = job.path.map(point => point * mirror)
-    image.options.twists = job.options.twists.map(twist => -twist)
+      var image = copy job
+      image.path = job.path.map(point => point * mirror)
+      image.options.twists = job.options.twists.map(twist => -twist)
 
-    frames = job.run().frames
-    for at, frame in image.run().frames {
-      expect is_close(frame.binormal, frames[at].binormal * mirror)
+      frames = job.run().frames
+      for at, frame in image.run().frames {
+        expect is_close(frame.binormal, frames[at].binormal * mirror)
+      }
     }
   }
 }

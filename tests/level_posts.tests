@@ -6,7 +6,7 @@ import vectors { vec3 }
 import ../src/shapes {
   GridPoint, circle, grid_path, heading, is_about, is_close, path_of, point, sample,
 }
-import ./helpers/examples { leveled, rail }
+import ./helpers/examples { hook, leveled, rail }
 import ./helpers/jobs { between, tubes_per_seed }
 import ./helpers/measure { is_upright }
 
@@ -127,10 +127,6 @@ fn upside_down_over(first: Int, last: Int) -> List<Pinch> {
   List.filled_by(last - first + 1, at => Pinch { index: first + at, reason: :upside_down })
 }
 
-fn hook() -> List<Vec3> {
-  path_of([(0, 0, 0), (3, 0, 0), (3, 2, 0), (1, 2, 0), (0, 2, 0)])
-}
-
 test "a rail that goes up a post and back over itself doesn't flip" {
   path = if each(false, true) { hook() } else { hook()[..2] + [point(3, 1, 0)] + hook()[2..] }
   tube = leveled(path, Options { bend_radii: [each(0.0, 0.2)] })
@@ -141,13 +137,6 @@ test "a rail that goes up a post and back over itself doesn't flip" {
 test "a half turn of my own rights a rail that has gone over the top" {
   tube = leveled(hook(), Options { twists: [0.0, 0.0, pi / 2.0, pi, pi] })
   expect tube.pinches.is_empty() and is_close(tube.frames[4].binormal, point(0, 1, 0))
-}
-
-test "a rail that has gone over the top is righted at the next winder, which is reported" {
-  tube = leveled(hook() + path_of([(-3, 4, 0), (-3, 5, 1), (0, 7, 1)]))
-  expect tube.frames[4].binormal.y < 0.0 and tube.frames[5..].all(frame => frame.binormal.y > 0.0)
-  expect tube.pinches
-    == upside_down_over(2, 3) + [Pinch { index: 4, reason: :over_twisted }] + upside_down_over(4, 4)
 }
 
 test "a rail is right way up after a post that leans a little, in any direction" {

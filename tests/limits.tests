@@ -5,7 +5,7 @@ import tubes { Ends, Options, Profile, Vec3, sweep }
 import vectors { vec2, vec3 }
 import ../src/shapes { flat_ring, heading, is_about, is_close, path_of, point, rotate, sample }
 import ./helpers/examples { leveled, pinches_at }
-import ./helpers/jobs { between, tubes_per_seed }
+import ./helpers/jobs { between, pick, tubes_per_seed }
 
 // A ramp with a landing that runs back over it.
 fn ramp(pitch: F64, length: F64) -> List<Vec3> {
@@ -62,8 +62,6 @@ fn Placing.turned(self, vector: Vec3) -> Vec3 { rotate(vector, point(0, 1, 0), @
 fn Placing.of(self, path: [Vec3]) -> List<Vec3> {
   path.map(point => @turned(point) * @scale + @shift)
 }
-
-fn pick(edit rng: random.Rng, numbers: [F64]) -> F64 { numbers[rng.below(numbers.size)] }
 
 test "a rail whose angles are at the limits for leveling is the same wherever it's put" (
   seed: u32,

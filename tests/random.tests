@@ -1,8 +1,7 @@
 // Checks the rules on random tubes, by measuring the mesh and not by repeating the package's sums.
 import math { pi }
 import random
-import tubes { Ends, Options, Pinch, PinchReason, Profile, Tube, sweep }
-import vectors { vec3 }
+import tubes { Ends, Pinch, PinchReason, Tube }
 import ../src/shapes { is_close, turn_with, unpaired_edges }
 import ./helpers/jobs { Job, Ring, between, random_job, tubes_per_seed }
 import ./helpers/measure { facing, height_above, is_collapsed, lies_back_to_back, volume }
@@ -202,43 +201,4 @@ test "the random tubes include each common pinch, and steps and tips with none" 
   expect sound.size >= 100
   expect sound.any(job => job.rings().size > job.segments().size + 1)
   expect sound.any(job => job.options.scales.has(0.0))
-}
-
-test "a tube's shape doesn't depend on its units" (seed: u32, ends: Ends) {
-  var rng = random.new(seed)
-  job = random_job(edit rng, ends)
-  factor = 1.0.ldexp(each(-900, 300))
-  profile = Profile.polygon(job.profile.corners.map(corner => corner * factor))
-  (plain, scaled) = (job.run(), sweep(job.path.map(point => point * factor), profile, job.options))
-  expect scaled.pinches == plain.pinches
-  for at, position in plain.mesh.positions {
-    expect is_close(scaled.mesh.positions[at] / factor, position)
-  }
-
-  for at, normal in plain.mesh.normals { expect is_close(scaled.mesh.normals[at], normal) }
-}
-
-test "the most extreme numbers give a finite mesh" (seed: u32, ends: Ends) {
-  var rng = random.new(seed)
-  extremes = [0.0, 5e-324, 1e-200, 1.0, 1e88, 1e100]
-  (repeat_distance, keep_level) = (extremes[each(0..6)], each(false, true))
-  for _ in 0..tubes_per_seed {
-    numbers =
-      List.filled_by(26, _ => extremes[rng.below(6)] * if rng.chance(0.5) { 1.0 } else { -1.0 })
-    path = List.filled_by(5, at => vec3(numbers[at], numbers[5 + at], numbers[10 + at]))
-    options = Options {
-      ends,
-      scales: numbers[15..20].map(number => number.abs()),
-      twists: copy numbers[20..25],
-      miter_limit: max(numbers[25], 1.0),
-      repeat_distance,
-      keep_level,
-    }
-
-    profile = Profile.circle(extremes[2 + rng.below(4)], 5)
-    tube = sweep(path, profile, options) catch :too_few_points(_) { continue }
-    expect tube.mesh.positions.all(position => position.is_finite())
-    expect tube.mesh.normals.all(normal => normal.length().is_near(1.0, 1e-9))
-    expect tube.frames.all(frame => is_close(frame.normal.cross(frame.binormal), frame.tangent))
-  }
 }

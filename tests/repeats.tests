@@ -1,6 +1,6 @@
 // Checks points that only nearly repeat, with and without a repeat distance.
 import random
-import tubes { Ends, Options, Pinch, Profile, SweepError, Vec3, sweep }
+import tubes { Ends, Options, Pinch, SweepError, Vec3, sweep }
 import vectors { vec3 }
 import ../src/shapes { path_of, point, unpaired_edges }
 import ./helpers/examples { bar }
@@ -109,8 +109,7 @@ test "noise within the repeat distance changes nothing, in any units" (seed: u32
     gaps = exact.segments().map(((a, b)) => (exact.path[b.index] - exact.path[a.index]).length())
     factor = 1.0.ldexp(rng.between(-900, 300))
     reach = (gaps.min() else panic("there are segments")) * factor * 0.4.powi(rng.between(1, 20))
-    exact.path = exact.path.map(point => point * factor)
-    exact.profile = Profile.polygon(exact.profile.corners.map(corner => corner * factor))
+    exact = exact.resized(factor)
 
     var noisy = copy exact
     noisy.options.repeat_distance = reach

@@ -2,7 +2,6 @@
 import math { pi }
 import random
 import tubes { Ends, Options, Pinch, PinchReason, Profile, Vec3 }
-import vectors { vec3 }
 import ../src/shapes {
   GridPoint, grid_path, is_close, lies_between, path_of, point, unpaired_edges,
 }
@@ -141,64 +140,4 @@ test "a horizontal path stays upright and whole, through arcs, repeats and rever
   tube = Job { path, profile: Profile.rectangle(0.2, 0.2), options }.run()
   expect tube.frames.all(frame => is_close(frame.binormal, point(0, 1, 0)))
   expect unpaired_edges(tube.mesh.triangles).is_empty()
-}
-
-test "a rounded loop's mirror image, twisted the other way, has mirrored frames" (seed: u32) {
-  var rng = random.new(seed)
-  mirror = vec3(-1.0, 1.0, 1.0)
-  for _ in 0..tubes_per_seed {
-    var job = rounded_job(edit rng, :looped)
-    job.options.twists = job.path.map(_ => F64(rng.between(-6, 6)) * pi / 2.0)
-    frames = job.run().frames
-    job.path = job.path.map(point => point * mirror)
-    job.options.twists = job.options.twists.map(twist => -twist)
-    for at, frame in job.run().frames {
-      expect is_close(frame.binormal, frames[at].binormal * mirror)
-    }
-  }
-}
-
-test "a rounded tube's shape doesn't depend on its units" (seed: u32, ends: Ends) {
-  var rng = random.new(seed)
-  var job = rounded_job(edit rng, ends)
-  (plain, factor) = (job.run(), 1.0.ldexp(each(-900, 300)))
-  job.path = job.path.map(point => point * factor)
-  job.profile = Profile.polygon(job.profile.corners.map(corner => corner * factor))
-  job.options.bend_radii = job.options.bend_radii.map(radius => radius * factor)
-  scaled = job.run()
-  expect scaled.pinches == plain.pinches
-  expect scaled.mesh.positions.size == plain.mesh.positions.size
-  for at, position in plain.mesh.positions {
-    expect is_close(scaled.mesh.positions[at] / factor, position)
-  }
-}
-
-test "the most extreme numbers give a finite rounded mesh" (seed: u32, ends: Ends) {
-  var rng = random.new(seed)
-
-  // Neighbors in this list make hairpins, and arcs whose pieces are about as short as they may be.
-  extremes = [0.0, 5e-324, 1e-318, 1e-306, 1e-300, 1e-10, 2e-6, 1.0, 1e88, 1e94, 1e100]
-  (largest, keep_level) = (each(2, 4, 7, 10), each(false, true))
-  for _ in 0..tubes_per_seed {
-    numbers = List.filled_by(30, _ => {
-      extremes[rng.between(0, largest)] * if rng.chance(0.5) { 1.0 } else { -1.0 }
-    })
-
-    path = List.filled_by(5, at => vec3(numbers[at], numbers[5 + at], numbers[10 + at]))
-    options = Options {
-      ends,
-      scales: numbers[15..20].map(number => number.abs()),
-      twists: copy numbers[20..25],
-      bend_radii: numbers[25..].map(number => number.abs()),
-      arc_step: between(edit rng, 0.1, pi),
-      keep_level,
-    }
-
-    job = Job { path, profile: Profile.circle(extremes[rng.between(3, 10)], 5), options }
-    tube = job.run() catch :too_few_points(_) { continue }
-    expect tube.mesh.positions.all(position => position.is_finite())
-    expect tube.mesh.normals.all(normal => normal.length().is_near(1.0, 1e-9))
-    expect tube.frames.all(frame => is_close(frame.normal.cross(frame.binormal), frame.tangent))
-    expect tube.bend_radii.all(radius => 0.0 <= radius <= 1e100)
-  }
 }

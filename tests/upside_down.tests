@@ -3,7 +3,7 @@ import math { pi }
 import tubes { Options, Pinch, Vec3, sweep }
 import vectors { vec3 }
 import ../src/shapes { is_about, is_close, path_of, point }
-import ./helpers/examples { leveled, pinches_at, rail }
+import ./helpers/examples { hook, leveled, pinches_at, rail }
 
 fn half_turn_stair(newel: Vec3, well: F64) -> List<Vec3> {
   [
@@ -67,18 +67,11 @@ test "a rail on its side is only upside down once it's over 1e-6 radians below h
   expect pinches.has(Pinch { index: 5, reason: :upside_down }) == is_reported
 }
 
-test "a half turn that's taken off where the reports end rights the whole rail" {
-  path = path_of([
-    (0, 0, 0),
-    (3, 0, 0),
-    (3, 2, 0),
-    (1, 2, 0),
-    (0, 2, 0),
-    (-3, 4, 0),
-    (-3, 5, 1),
-    (0, 7, 1),
-  ])
-  expect leveled(path).pinches
+test "a hook is righted at the next winder, so a half turn has to come off where the reports end" {
+  path = hook() + path_of([(-3, 4, 0), (-3, 5, 1), (0, 7, 1)])
+  plain = leveled(path)
+  expect plain.frames[4].binormal.y < 0.0 and plain.frames[5..].all(frame => frame.binormal.y > 0.0)
+  expect plain.pinches
     == pinches_at([2, 3], :upside_down)
       + pinches_at([4], :over_twisted)
       + pinches_at([4], :upside_down)

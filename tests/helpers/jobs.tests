@@ -11,9 +11,20 @@ pub data Job { path: List<Vec3>, profile: Profile, options: Options }
 
 pub fn Job.run(self) -> Tube { sweep(@path, @profile, @options) }
 
+// Returns the same job in other units.
+pub fn Job.resized(self, factor: F64) -> Job {
+  Job {
+    path: @path.map(point => point * factor),
+    profile: Profile.polygon(@profile.corners.map(corner => corner * factor)),
+    options: Options { ..@options, bend_radii: @options.bend_radii.map(radius => radius * factor) },
+  }
+}
+
 pub fn between(edit rng: random.Rng, low: F64, high: F64) -> F64 {
   low + rng.float() * (high - low)
 }
+
+pub fn pick(edit rng: random.Rng, numbers: [F64]) -> F64 { numbers[rng.below(numbers.size)] }
 
 // Half of the jobs are plain. The others can have straight stretches, repeats, steps, tips and
 // twists of a turn or more.
