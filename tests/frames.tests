@@ -1,11 +1,8 @@
-// Checks twist, loops and `up` on the frames that `sweep` returns.
-import math { pi }
+// Checks twist and `up` on the frames that `sweep` returns. A loop's twist is in loops.tests.
 import random
 import tubes { Ends, Options, Vec3, sweep }
 import vectors { vec3 }
-import ../src/shapes {
-  GridPoint, circle, grid_path, is_close, is_orthonormal, path_of, point, trefoil,
-}
+import ../src/shapes { GridPoint, grid_path, is_close, is_orthonormal, path_of, point }
 import ./helpers/examples { square }
 import ./helpers/jobs { random_job, tubes_per_seed }
 import ./helpers/spins { measure_spins }
@@ -40,17 +37,6 @@ test "outside a loop, a frame spins just as far as it's asked to" (seed: u32) {
   for _ in 0..tubes_per_seed {
     job = random_job(edit rng, ends)
     expect measure_spins(job, job.run()).all(spin => spin.extra.abs() < 1e-9)
-  }
-}
-
-test "around a loop, any further spin is spread by length, and is half a turn at most" (seed: u32) {
-  var rng = random.new(seed)
-  for _ in 0..tubes_per_seed {
-    job = random_job(edit rng, :looped)
-    spins = measure_spins(job, job.run())
-    (leftover, length) = (spins.sum(spin => spin.extra), spins.sum(spin => spin.length))
-    expect leftover.abs() <= pi + 1e-6
-    expect spins.all(spin => spin.extra.is_near(leftover * spin.length / length, 1e-9))
   }
 }
 
@@ -106,23 +92,6 @@ test "after a repeat, each point still gets its own twist, and the repeat's is i
   for at, angle in [0.1, 0.1, 0.1, 0.4, 0.4, 0.6] {
     expect is_close(frames[at].normal, vec3(angle.cos(), angle.sin(), 0.0))
   }
-}
-
-test "the twist of a loop's closing point says how far the last segment turns" {
-  ring = circle(9.0, 4)
-  options = Options { ends: :looped, up: point(0, 0, 1), twists: [0.0, 0.0, 0.0, 0.0, 1.0] }
-  frames = sweep(ring + [ring[0]], square(0.2), options).frames
-
-  // A radian doesn't close the loop, so each of the four segments takes a quarter of it back.
-  for at in 0..4 {
-    expect frames[at].normal.z.is_near((-0.25 * F64(at)).sin(), 1e-9)
-  }
-}
-
-test "a knot has no seam when all of its twists are one huge angle" {
-  options = Options { ends: :looped, twists: List.filled(200, each(1e17, 1e100)) }
-  frames = sweep(trefoil(200), square(0.2), options).frames
-  expect (frames[199].normal - frames[0].normal).length() < 0.1
 }
 
 test "adding one angle to every twist changes no spin between frames" (seed: u32, ends: Ends) {

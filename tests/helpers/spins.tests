@@ -20,7 +20,7 @@ pub fn measure_spins(job: Job, tube: Tube) -> List<Spin> {
   spins
 }
 
-// These are the rules in NOTES.md, apart from a tie, which half_turns.tests checks by its total.
+// These are the rules in NOTES.md, apart from a tie, which loops.tests checks by its total.
 fn asked_twist(job: Job, near: Ring, far: Ring, length: F64, earlier: [Spin]) -> F64 {
   twists = job.options.twists
   if job.path[near.index..].find(job.path[far.index]) is some(ahead) {
