@@ -3,9 +3,9 @@ import math { tau }
 import random
 import tubes { Ends, Options, Profile, Vec3, sweep }
 import vectors { vec3 }
-import ./by_hand { check_against_model }
 import ./helpers/jobs { between, leveled_job, random_job, tubes_per_seed }
 import ./helpers/segments { check_segments }
+import ./models/tube { check_against_model }
 
 test "a level tube is the one that working out each twist by hand would give" (
   seed: u32,

@@ -5,8 +5,9 @@ import tubes { Ends, Options, Pinch, PinchReason, Profile, Vec3 }
 import ../src/shapes {
   GridPoint, grid_path, is_close, lies_between, path_of, point, unpaired_edges,
 }
-import ./by_hand { asked_at, check_against_model, turn_at }
 import ./helpers/jobs { Job, between, rounded_job, tubes_per_seed }
+import ./models/arcs { asked_at, turn_at }
+import ./models/tube { check_against_model }
 
 test "a rounded tube is the one that rounding by hand would give" (seed: u32, ends: Ends) {
   var rng = random.new(seed)
