@@ -1,9 +1,11 @@
 // Checks random tubes that are kept level.
-import math { tau }
+import math { pi, tau }
 import random
 import tubes { Ends, Options, Profile, Vec3, sweep }
 import vectors { vec3 }
-import ./helpers/jobs { between, leveled_job, random_job, tubes_per_seed }
+import ../src/shapes { heading, path_of }
+import ./helpers/examples { rail }
+import ./helpers/jobs { Job, between, leveled_job, random_job, tubes_per_seed }
 import ./helpers/segments { check_segments }
 import ./models/tube { check_against_model }
 
@@ -29,6 +31,28 @@ test "so is one that's nearly vertical along a segment, or at a point" (seed: u3
     job.options.up = along + job.options.up * 0.01
     _ = check_against_model(job)
   }
+}
+
+fn rail_job(path: [Vec3]) -> Job {
+  (scales, twists) = (path.map(_ => 1.0), path.map(_ => 0.0))
+  options = Options { scales, twists, bend_radii: [0.0], keep_level: true }
+  Job { path, profile: rail(), options }
+}
+
+test "so is one whose steep part ends where the path runs straight on" {
+  // The post leans one way and then the other, and so has gone over the top.
+  bearing = 0.5 * F64(each(0..12))
+  var path = path_of([(0, 0, -3), (0, 0, 0), (0, 1, 0)])
+  path.push(path[2] + heading(bearing + pi, 1.3))
+  for past in [1.01e-6, 1.01e-6, 0.99e-6] {
+    path.push(path[path.size - 1] + heading(bearing, 70.0.to_radians() + past))
+  }
+
+  _ = check_against_model(rail_job(path))
+}
+
+test "so is one that's only a post" {
+  _ = check_against_model(rail_job(path_of([(0, 0, 0), (1, 100, 0), (1, 200, 1)])))
 }
 
 // The tests above would say little if the tubes stopped having these.
