@@ -24,10 +24,6 @@ README.md explains the words that are used here. "I" is the caller.
 - Points of a path, corners of a profile and scales count as the same if they differ by at most 1e-12 of the largest coordinate or scale in their list, and a scale that's that near to 0 counts as 0. The repeat distance only applies to the path. In a loop, points at the end that are near enough to repeat the first point do so, even if they're as near to the point before them, and take their own repeats with them. Repeats share the first one's frame and pinch index. They're found before corners are rounded, so the bends and frames of arcs can be nearer together than the repeat distance.
 - Positions come ring by ring in the path's order, from the first frame on, and then the centers of the two caps. At a scale of 0, a ring's positions coincide but stay separate.
 
-### Limits
-- A path needs 2 points apart from repeats, and a loop needs 3.
-- Coordinates, scales, twists and the miter limit are at most 1e100 in size, so that no vertex overflows. Rings × sides is at most about 429 million, so that indexes fit in 32 bits.
-
 ### Frames and loops
 - If a path starts along `up`, the first frame is some frame at right angles to it.
 - A path that goes straight back, to within 1e-6 radians, turns about the y axis that the profile has with no twist or leveling, and is past any miter limit.
