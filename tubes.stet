@@ -16,7 +16,7 @@ import ./src/pinches/report { find_pinches }
 import ./src/profile as profiles
 import ./src/repeats { find_runs }
 import ./src/rings { add_arc_rings, count_with_arcs, list_rings }
-import ./src/route { round_corners }
+import ./src/route { Route, round_corners }
 import ./src/skeleton { Skeleton }
 import ./src/spine { is_in_place, trace_joints }
 import ./src/surface { build_mesh, max_ring_vertices }
@@ -134,10 +134,9 @@ fn build_tube(path: [Vec3], profile: Profile, options: Options) -> Tube fails Sw
   ring_count = frame_rings.size + count_added_bends(arcs)
   if ring_count > max_ring_vertices / profile.corners.size { fail :too_large }
 
-  route = round_corners(path, runs.starts, is_loop, arcs)
-  stretches = route.stretches
+  Route { points, stretches } = round_corners(path, runs.starts, is_loop, arcs)
   upward = upward_of(options.up)
-  var joints = trace_joints(route.points, is_loop, upward)
+  var joints = trace_joints(points, is_loop, upward)
   leveling = if options.keep_level {
     some(level_joints(edit joints, stretches, is_loop, upward))
   } else {
@@ -148,7 +147,7 @@ fn build_tube(path: [Vec3], profile: Profile, options: Options) -> Tube fails Sw
   apply_twist(edit joints, stretches, twists, is_loop, runs.closing)
   miters = joints.map(joint => miter_at(joint, options.miter_limit))
   rings = add_arc_rings(frame_rings, stretches, joints, scales)
-  skeleton = Skeleton { stretches: take route.stretches, joints, miters, rings, ends: options.ends }
+  skeleton = Skeleton { stretches, joints, miters, rings, ends: options.ends }
   mesh = build_mesh(skeleton, profile, options.crease_angle)
   pinches = find_pinches(skeleton, profile.corners, mesh, leveling)
   Tube {
