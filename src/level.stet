@@ -171,12 +171,13 @@ fn is_over_the_top(mark: Mark, earlier: [Mark]) -> Bool {
   is_flip(previous, mark) and match mark.place {
     :inside | :straight_end => true
     :bent_end => is_flip(before_steep_part(earlier), mark)
+    // The tube can only stay over the top here. The second test is for a steep part whose end is a
+    // vertical ring, and so has no mark of its own.
     :outside | :start => previous.is_upside_down and is_flip(before_steep_part(earlier), mark)
   }
 }
 
 // Returns the last of the marks or, if that's inside a steep part, the one where the part starts.
-// A vertical ring has no mark, so the next one after a steep part can be beyond its end.
 fn before_steep_part(marks: [Mark]) -> Mark {
   marks[marks.find_last_where(mark => mark.place is not :inside) else 0]
 }
